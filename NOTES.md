@@ -1,0 +1,21 @@
+# Notes
+
+## Open questions
+- **May a team play twice in one week?** The spec doesn't say. By default it may not, so the teams
+  of a league all have the same number of byes. A league can allow more with `games per week`.
+- **How long is a season?** The spec's file doesn't give a length. A league may give `weeks`.
+  Otherwise it gets as few weeks as the search can manage, even if that takes late games.
+- **Should a late game be added just to even the counts?** Taken as no. The search lowers the sum of
+  the squares of the teams' counts, so it prefers fewer late games as well as even ones. If one team
+  is forced to play late, the others aren't sent late to match it.
+
+## Rules that must always hold
+1. We play every other team in our league exactly once, and nobody else.
+2. When we get to our sheet, no other game is on it, from any league.
+3. I'm never due in two games at once, or on both sides of one, however many teams I'm on.
+4. Our games are at our league's start times, on its sheets, within its season, and no more in a
+   week than it allows.
+5. The byes and late games reported for us are the ones in the draw, and they're shared as evenly as
+   the search can manage.
+6. If there's no draw, I'm told what got in the way. I'm never given part of a draw, or told that
+   one is impossible when it isn't.
