@@ -1,0 +1,74 @@
+// What the organizer provides: leagues, with their teams and their ice.
+import unicode
+
+pub const minutes_per_day = 24 * 60
+pub const minutes_per_week = 7 * minutes_per_day
+
+pub type GameMinutes = Int where 1 <= it <= minutes_per_day
+pub type SeasonWeeks = Int where 1 <= it <= 1000
+pub type GamesPerWeek = Int where 1 <= it <= 1000
+pub type MinuteOfDay = Int where 0 <= it < minutes_per_day
+
+// A week runs from Monday to Sunday.
+pub table Day | title: Str {
+  monday      | "Monday"
+  tuesday     | "Tuesday"
+  wednesday   | "Wednesday"
+  thursday    | "Thursday"
+  friday      | "Friday"
+  saturday    | "Saturday"
+  sunday      | "Sunday"
+}
+
+// A time at which a league may start games each week, and the sheets that it may use then. Sheets
+// with the same name are the same ice, in any league.
+pub data Start { day: Day, minute: MinuteOfDay, sheets: List<Text>, is_late: Bool = false }
+
+pub fn Start.minute_of_week(self) -> Int { Int(@day) * minutes_per_day + @minute }
+
+// Players with the same key are one person, in any league.
+pub type Player { pub readonly name: Text, pub readonly key: Text }
+
+pub fn Player.new(name: Str) -> Player { Player { name, key: name_key(name) } }
+
+// Ignores case and spacing, so that a slip in typing doesn't split one person into two.
+pub fn name_key(name: Str) -> Text {
+  var spaced = ""
+  for char in name.chars {
+    spaced.push_char(if char.is_space() { ' ' } else { char })
+  }
+
+  unicode.name_key(spaced.words().list().join(" "))
+}
+
+pub data Team { name: Text, players: List<Player> = [] }
+
+pub fn Team.has_player(self, key: Str) -> Bool { @players.any(player => player.key == key) }
+
+pub fn Team.shares_player_with(self, other: Team) -> Bool {
+  @players.any(player => other.has_player(player.key))
+}
+
+pub data League {
+  name: Text,
+  teams: List<Team>,
+  starts: List<Start>,
+  game_minutes: GameMinutes,         // This includes any time that the ice needs between games.
+  weeks: SeasonWeeks? = none,        // With none, the season is as short as the search can make it.
+  games_per_week: GamesPerWeek = 1,  // No team plays more than this in a week.
+}
+
+// Returns the number of games in the league's round robin.
+pub fn League.game_count(self) -> Int { @teams.size * (@teams.size - 1) / 2 }
+
+test "a name is the same person however it's cased or spaced" {
+  expect Player(" ann \t LEE").key == Player("Ann\u{a0}Lee").key
+  expect Player("Zoe\u{308}").key == Player("ZO\u{cb}").key
+  expect Player("Ann Lee").key != Player("Ann Leeds").key
+}
+
+test "teams share a player if anyone is on both rosters" {
+  rocks = Team { name: "Rocks", players: [Player("Ann"), Player("Bo")] }
+  expect rocks.shares_player_with(Team { name: "Brooms", players: [Player("Cy"), Player("bo")] })
+  expect not rocks.shares_player_with(Team { name: "Hacks", players: [Player("Cy")] })
+}

@@ -1,0 +1,90 @@
+const sample = """
+  # A comment
+  sheets: A, B, Far Wall
+
+  league: Open
+    game length: 2:15
+    weeks: 9
+    games per week: 2
+    start: Tue 18:30
+    Start: thursday 9:05 LATE on far  wall, a
+    team: Rocks #1: Ann Lee, Bo
+    team: Brooms
+  """
+
+test "every part of the format is read" {
+  expect parse(sample) == [
+    League {
+      name: "Open",
+      teams: [
+        Team { name: "Rocks #1", players: [Player("Ann Lee"), Player("Bo")] },
+        Team { name: "Brooms" },
+      ],
+      starts: [
+        Start { day: :tuesday, minute: 18 * 60 + 30, sheets: ["A", "B", "Far Wall"] },
+        Start { day: :thursday, minute: 9 * 60 + 5, sheets: ["Far Wall", "A"], is_late: true },
+      ],
+      game_minutes: 135,
+      weeks: 9,
+      games_per_week: 2,
+    },
+  ]
+}
+
+test "a file from Windows reads the same" {
+  expect parse("\u{feff}" + sample.replace("\n", "\r\n")) == parse(sample)
+}
+
+fn mistake_in(text: Str) -> Text {
+  _ = parse(text) catch e { return "{e.line else 0}: {e.message}" }
+  "no mistake"
+}
+
+// The added line is line 12.
+fn mistake_after_sample(line: Str) -> Text { mistake_in("{sample}\n{line}") }
+
+test "a file needs sheets, then leagues, each with a game length" {
+  expect mistake_in("") == "0: it has to begin with `sheets`"
+  expect mistake_in("sheets: A") == "0: there's no `league` line"
+  expect mistake_in("weeks: 3") == "1: expected `sheets`, as in `sheets: A, B, C`"
+  expect mistake_in("sheets: A\nweeks: 3") == "2: expected `league`, as in `league: Open`"
+  expect mistake_after_sample("league: Mixed") == "12: Mixed has no `game length`"
+  expect mistake_after_sample("Rocks") == "12: expected a line such as `league: Open`"
+  expect mistake_after_sample("teams: X").starts_with("12: expected team, start,")
+}
+
+test "nothing may be given twice" {
+  expect mistake_in("sheets: A, a") == "1: a is listed twice"
+  expect mistake_after_sample("weeks: 3") == "12: `weeks` is repeated"
+  expect mistake_after_sample("team: brooms") == "12: this league already has a team named brooms"
+  expect mistake_after_sample("start: Tue 18:30 late") == "12: this league already has that start"
+  expect mistake_after_sample("league: OPEN\ngame length: 2:00")
+    == "12: there's already a league named OPEN"
+}
+
+test "a roster that could hide a shared player is refused" {
+  expect mistake_after_sample("team: Hacks Ann, Bo") == "12: expected `:` after the team's name"
+  expect mistake_after_sample("team: Hacks: Bo # skip") == "12: a comment needs a line of its own"
+  expect mistake_after_sample("team: Hacks: II: Bo").ends_with("can't contain `:`")
+  expect mistake_after_sample("team: Hacks: Ann,, Bo") == "12: a name is missing"
+}
+
+test "a start needs a real day, time and sheets" {
+  start = each("Tue", "T 18:30", "Wed 24:00", "Wed 7:60", "Wed 7:5", "Wed 7:00 pm", "Wed -1:00")
+  expect mistake_after_sample("start: {start}").starts_with("12: expected a start such as")
+  expect mistake_after_sample("start: Wed 7:00 on Z") == "12: the club has no sheet named Z"
+}
+
+test "numbers have to be in range" {
+  expect mistake_in(sample.replace("2:15", each("0:00", "24:01", "135", "99999999999999999999:00")))
+    == "5: expected hours and minutes from 0:01 to 24:00, such as 2:15"
+  expect mistake_in(sample.replace("weeks: 9", "weeks: {each(0, -1, 1001)}"))
+    == "6: expected a number from 1 to 1000"
+}
+
+test "a damaged file is read or refused, without a panic" (position: u16, new_byte: u8?) {
+  var bytes = copy sample.bytes
+  index = Int(position) % bytes.size
+  if new_byte is some(byte) { bytes[index] = byte } else { bytes.truncate(index) }
+  _ = mistake_in(bytes.utf8_lossy())
+}
