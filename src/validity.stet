@@ -1,0 +1,208 @@
+// The rules of a valid draw, and the check that applies them. Nothing here depends on the search.
+import ./club { League, Team, minutes_per_week }
+
+// `league` is a position in the list of leagues, and the teams and `start` are positions in that
+// league's lists. Weeks count from 0, and every league's season begins in the same week.
+pub data Game { league: Size, first: Size, second: Size, week: u32, start: Size, sheet: Text }
+
+pub fn Game.has_team(self, league: Int, team: Int) -> Bool {
+  @league == league and (@first == team or @second == team)
+}
+
+// The game is between two teams of a league, at one of its start times, on a sheet that it has
+// then, and within its season.
+pub spec fn is_offered(leagues: [League], game: Game) -> Bool {
+  league = leagues.get(game.league) else return false
+  start = league.starts.get(game.start) else return false
+  game.first < game.second < league.teams.size
+    and start.sheets.has(game.sheet)
+    and (if league.weeks is some(weeks) { game.week < weeks })
+}
+
+pub spec fn meetings(games: [Game], league: Int, first: Int, second: Int) -> Int {
+  games.count(game => game.league == league and game.first == first and game.second == second)
+}
+
+pub spec fn games_in_week(games: [Game], league: Int, team: Int, week: Int) -> Int {
+  games.count(game => game.week == week and game.has_team(league, team))
+}
+
+// Says whether the game is being played in that minute, counted from the season's first Monday.
+pub spec fn is_on_ice(leagues: [League], game: Game, minute: Int) -> Bool {
+  league = leagues.get(game.league) else return false
+  start = league.starts.get(game.start) else return false
+  begins = ((Int(game.week) * 7 + Int(start.day)) * 24) * 60 + start.minute
+  begins <= minute < begins + league.game_minutes
+}
+
+pub spec fn is_on_roster(leagues: [League], league_index: Int, team_index: Int, key: Text) -> Bool {
+  league = leagues.get(league_index) else return false
+  team = league.teams.get(team_index) else return false
+  any player in team.players { player.key == key }
+}
+
+pub spec fn plays_in(leagues: [League], game: Game, key: Text) -> Bool {
+  is_on_roster(leagues, game.league, game.first, key)
+    or is_on_roster(leagues, game.league, game.second, key)
+}
+
+// Two games that are on the ice in the same minute have no sheet, team or player in common.
+pub spec fn can_both_be_played(leagues: [League], a: Game, b: Game) -> Bool {
+  every minute: Int {
+    if is_on_ice(leagues, a, minute) and is_on_ice(leagues, b, minute) {
+      a.sheet != b.sheet
+        and not b.has_team(a.league, a.first)
+        and not b.has_team(a.league, a.second)
+        and every key: Text {
+          not (plays_in(leagues, a, key) and plays_in(leagues, b, key))
+        }
+    }
+  }
+}
+
+pub spec fn has_nobody_on_both_sides(leagues: [League], game: Game) -> Bool {
+  every key: Text {
+    not (is_on_roster(leagues, game.league, game.first, key)
+      and is_on_roster(leagues, game.league, game.second, key))
+  }
+}
+
+pub spec fn is_round_robin(leagues: [League], games: [Game]) -> Bool {
+  every index, league in leagues {
+    every second in 0..league.teams.size {
+      every first in 0..second { meetings(games, index, first, second) == 1 }
+    }
+  }
+}
+
+pub spec fn is_within_weekly_limit(leagues: [League], games: [Game], game: Game) -> Bool {
+  league = leagues.get(game.league) else return false
+  games_in_week(games, game.league, game.first, game.week) <= league.games_per_week
+    and games_in_week(games, game.league, game.second, game.week) <= league.games_per_week
+}
+
+pub spec fn is_valid(leagues: [League], games: [Game]) -> Bool {
+  (every game in games { is_offered(leagues, game) })
+    and is_round_robin(leagues, games)
+    and (every game in games { is_within_weekly_limit(leagues, games, game) })
+    and (every game in games { has_nobody_on_both_sides(leagues, game) })
+    and (every i in 0..games.size {
+      every j in 0..i { can_both_be_played(leagues, games[i], games[j]) }
+    })
+}
+
+// Says whether the games are a valid draw. Its time grows with the square of their number.
+pub fn passes_check(leagues: [League], games: [Game]) -> Bool {
+  claim result == is_valid(leagues, games)
+
+  games.all(game => check_offered(leagues, game))
+    and check_round_robin(leagues, games)
+    and games.all(game => check_weekly_limit(leagues, games, game))
+    and games.all(game => check_sides(leagues, game))
+    and check_clashes(leagues, games)
+}
+
+fn check_offered(leagues: [League], game: Game) -> Bool {
+  claim result == is_offered(leagues, game)
+
+  league = leagues.get(game.league) else return false
+  start = league.starts.get(game.start) else return false
+  if league.weeks is some(weeks) and game.week >= weeks { return false }
+  game.first < game.second < league.teams.size and start.sheets.has(game.sheet)
+}
+
+fn check_round_robin(leagues: [League], games: [Game]) -> Bool {
+  claim result == is_round_robin(leagues, games)
+
+  for index, league in leagues {
+    for second in 0..league.teams.size {
+      for first in 0..second {
+        if count_meetings(games, index, first, second) != 1 { return false }
+      }
+    }
+  }
+
+  true
+}
+
+fn count_meetings(games: [Game], league: Int, first: Int, second: Int) -> Int {
+  claim result == meetings(games, league, first, second)
+
+  games.count(game => game.league == league and game.first == first and game.second == second)
+}
+
+fn check_weekly_limit(leagues: [League], games: [Game], game: Game) -> Bool {
+  claim result == is_within_weekly_limit(leagues, games, game)
+
+  league = leagues.get(game.league) else return false
+  count_in_week(games, game.league, game.first, game.week) <= league.games_per_week
+    and count_in_week(games, game.league, game.second, game.week) <= league.games_per_week
+}
+
+fn count_in_week(games: [Game], league: Int, team: Int, week: Int) -> Int {
+  claim result == games_in_week(games, league, team, week)
+
+  games.count(game => game.week == week and game.has_team(league, team))
+}
+
+fn check_sides(leagues: [League], game: Game) -> Bool {
+  proved require is_offered(leagues, game)
+  claim result == has_nobody_on_both_sides(leagues, game)
+
+  not share_player(leagues, game.league, game.first, game.league, game.second)
+}
+
+fn check_clashes(leagues: [League], games: [Game]) -> Bool {
+  proved require every game in games { is_offered(leagues, game) }
+  claim result == every i in 0..games.size {
+    every j in 0..i { can_both_be_played(leagues, games[i], games[j]) }
+  }
+
+  for i in 0..games.size {
+    for j in 0..i {
+      if clash(leagues, games[i], games[j]) { return false }
+    }
+  }
+
+  true
+}
+
+fn clash(leagues: [League], a: Game, b: Game) -> Bool {
+  proved require is_offered(leagues, a), is_offered(leagues, b)
+  claim result == not can_both_be_played(leagues, a, b)
+
+  later = max(a.begins(leagues), b.begins(leagues))
+  if later >= min(a.ends(leagues), b.ends(leagues)) { return false }
+
+  prove is_on_ice(leagues, a, later) and is_on_ice(leagues, b, later)
+  a.sheet == b.sheet
+    or b.has_team(a.league, a.first)
+    or b.has_team(a.league, a.second)
+    or share_player(leagues, a.league, a.first, b.league, b.first)
+    or share_player(leagues, a.league, a.first, b.league, b.second)
+    or share_player(leagues, a.league, a.second, b.league, b.first)
+    or share_player(leagues, a.league, a.second, b.league, b.second)
+}
+
+fn share_player(leagues: [League], league_a: Size, a: Size, league_b: Size, b: Size) -> Bool {
+  claim result == any key: Text {
+    is_on_roster(leagues, league_a, a, key) and is_on_roster(leagues, league_b, b, key)
+  }
+
+  for player in leagues[league_a].teams[a].players {
+    prove is_on_roster(leagues, league_a, a, player.key)
+    if leagues[league_b].teams[b].has_player(player.key) {
+      prove is_on_roster(leagues, league_b, b, player.key)
+      return true
+    }
+  }
+
+  false
+}
+
+// Returns the minute at which the game begins, counted from the season's first Monday.
+pub fn Game.begins(self, leagues: [League]) -> Int {
+  Int(@week) * minutes_per_week + leagues[@league].starts[@start].minute_of_week()
+}
+
+fn Game.ends(self, leagues: [League]) -> Int { @begins(leagues) + leagues[@league].game_minutes }
