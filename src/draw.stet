@@ -1,0 +1,78 @@
+// A finished draw, and each team's counts in it.
+import ./club { League }
+import ./validity { Game }
+
+// Only `Draw.of` makes one, so no caller can hold a draw that breaks a rule.
+pub type Draw { pub readonly leagues: List<League>, pub readonly games: List<Game> }
+  claim validity.is_valid(@leagues, @games)
+
+// Returns none if the games break a rule. They may come from the search, or from the organizer.
+pub fn Draw.of(leagues: [League], games: [Game]) -> Draw? {
+  claim (result is not none) == validity.is_valid(leagues, games)
+  claim if result is some(draw) { draw.leagues == leagues and draw.games == games }
+
+  if validity.passes_check(leagues, games) { Draw { leagues, games } } else { none }
+}
+
+// Returns the length of a league's season. If the league gave none, it ends with its last game.
+pub fn Draw.weeks(self, league: Size) -> Int {
+  require league < @leagues.size
+  claim every game in @games {
+    if game.league == league { game.week < result }
+  }
+
+  claim match @leagues[league].weeks {
+    some(weeks) => result == weeks
+    none => result == 0 or any game in @games { game.league == league and game.week == result - 1 }
+  }
+
+  if @leagues[league].weeks is some(weeks) { return weeks }
+  last = @games.filter(game => game.league == league).max_by(game => game.week) else return 0
+  Int(last.week) + 1
+}
+
+// Returns the weeks of its league's season in which a team has no game, in order.
+pub fn Draw.bye_weeks(self, league: Size, team: Size) -> List<Int> {
+  require league < @leagues.size
+  claim every week: Int {
+    result.has(week)
+      == (0 <= week < @weeks(league) and validity.games_in_week(@games, league, team, week) == 0)
+  }
+
+  claim every i in 1..result.size { result[i - 1] < result[i] }
+
+  var byes = List<Int>()
+  for week in 0..@weeks(league) {
+    if not @games.any(game => game.week == week and game.has_team(league, team)) { byes.push(week) }
+  }
+
+  byes
+}
+
+pub fn Draw.late_games(self, league: Size, team: Size) -> Int {
+  require league < @leagues.size
+  claim result == @games.count(game => {
+    game.league == league
+      and (game.first == team or game.second == team)
+      and (@leagues[league].starts.get(game.start) is some(start) and start.is_late)
+  })
+
+  @games.count(game => game.has_team(league, team) and @leagues[league].starts[game.start].is_late)
+}
+
+// The harms that a draw must never do, whichever two of its games are compared.
+pub proof fn nobody_is_due_in_two_games(draw: Draw, key: Text, minute: Int, i: Size, j: Size) {
+  require i < draw.games.size, j < draw.games.size
+  require every game in [draw.games[i], draw.games[j]] {
+    validity.is_on_ice(draw.leagues, game, minute) and validity.plays_in(draw.leagues, game, key)
+  }
+
+  claim i == j
+}
+
+pub proof fn a_sheet_holds_one_game(draw: Draw, minute: Int, i: Size, j: Size) {
+  require i < draw.games.size, j < draw.games.size, draw.games[i].sheet == draw.games[j].sheet
+  require validity.is_on_ice(draw.leagues, draw.games[i], minute)
+  require validity.is_on_ice(draw.leagues, draw.games[j], minute)
+  claim i == j
+}

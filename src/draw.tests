@@ -1,0 +1,36 @@
+import ./club_file
+
+const sample = """
+  sheets: A
+  league: Open
+    game length: 2:00
+    start: Mon 18:00
+    start: Mon 20:00 late
+    team: Rocks
+    team: Brooms
+    team: Hacks
+  """
+
+fn games() -> List<Game> {
+  [
+    Game { league: 0, first: 0, second: 1, week: 0, start: 1, sheet: "A" },
+    Game { league: 0, first: 1, second: 2, week: 3, start: 0, sheet: "A" },
+    Game { league: 0, first: 0, second: 2, week: 1, start: 1, sheet: "A" },
+  ]
+}
+
+test "a season with no length ends with its last game" {
+  draw = Draw.of(club_file.parse(sample), games()) else panic("the games are valid")
+  expect draw.weeks(0) == 4
+  expect [0, 1, 2].map(team => draw.bye_weeks(0, team)) == [[2, 3], [1, 2], [0, 2]]
+  expect [0, 1, 2].map(team => draw.late_games(0, team)) == [2, 1, 1]
+}
+
+test "the empty weeks at the end of a given season are byes" {
+  draw = Draw.of(club_file.parse("{sample}\nweeks: 6"), games()) else panic("the games are valid")
+  expect draw.bye_weeks(0, 1) == [1, 2, 4, 5]
+}
+
+test "part of a draw isn't a draw" {
+  expect Draw.of(club_file.parse(sample), games()[1..]) is none
+}
