@@ -1,0 +1,211 @@
+// The search's working copy of a draw. Games may be missing from it, but those that are on it never
+// clash. Teams, starts and sheets are numbered across all leagues, so that lookups are quick.
+import random { Rng }
+import ./club { League, Team, minutes_per_week }
+import ./validity { Game }
+
+// A game that has to be played. Its position in `Board.pairings` is the game's number.
+pub data Pairing { league: Int, first: Int, second: Int }
+
+pub data Spot { week: Int, start: Int, sheet: Int }
+
+// A spot for a game, the games that would have to leave for it, and the sum of their prices.
+pub data Opening { spot: Spot, evicted: List<Int>, price: Int }
+
+// `index` is its position in its league's list.
+pub data TeamEntry { league: Int, index: Int }
+
+pub data StartEntry {
+  index: Int,
+  begins: Int,
+  ends: Int,
+  is_late: Bool,
+  sheets: List<Int>,
+  overlaps: List<Overlap> = [],
+}
+
+// A start whose games are on the ice at the same time as another's, if they're this much later.
+pub data Overlap { start: Int, weeks_later: Int }
+
+pub data LeagueEntry { starts: List<Int>, weeks: Int, games_per_week: Int }
+
+pub type Board {
+  pub readonly leagues: List<LeagueEntry> = [],
+  pub readonly teams: List<TeamEntry> = [],
+  pub readonly starts: List<StartEntry> = [],
+  pub readonly pairings: List<Pairing> = [],
+  pub readonly spots: List<Spot?> = [],                 // One for each game.
+  pub readonly team_games: List<List<List<Int>>> = [],  // By team, and then by week.
+  start_games: List<List<List<Int>>> = [],              // By start, and then by week.
+  sheet_names: List<Text> = [],
+  is_linked: List<List<Bool>> = [],  // Two teams are linked if they can't play at the same time.
+}
+
+// Returns a board with no game placed. `weeks` has the length of each league's season.
+pub fn Board.new(leagues: [League], weeks: [Int]) -> Board {
+  var board = Board {}
+  for index, league in leagues { board.add_league(league, weeks[index]) }
+  for start in 0..board.starts.size {
+    board.starts[start].overlaps = overlaps_of(board.starts[start], board.starts)
+  }
+
+  board.is_linked = links_between(leagues.flat_map(league => league.teams))
+  board
+}
+
+fn Board.add_league(edit self, league: League, weeks: Int) {
+  first_team = @teams.size
+  for index in 0..league.teams.size {
+    for other in first_team..@teams.size {
+      @pairings.push(Pairing { league: @leagues.size, first: other, second: @teams.size })
+      @spots.push(none)
+    }
+
+    @teams.push(TeamEntry { league: @leagues.size, index })
+    @team_games.push(List.filled(weeks, List<Int>()))
+  }
+
+  var starts = List<Int>()
+  for index, start in league.starts {
+    if start.sheets.is_empty() { continue }
+    begins = start.minute_of_week()
+    ends = begins + league.game_minutes
+    sheets = start.sheets.map(name => @sheet_number(name))
+    starts.push(@starts.size)
+    @starts.push(StartEntry { index, begins, ends, is_late: start.is_late, sheets })
+    @start_games.push(List.filled(weeks, List<Int>()))
+  }
+
+  @leagues.push(LeagueEntry { starts, weeks, games_per_week: league.games_per_week })
+}
+
+fn Board.sheet_number(edit self, name: Str) -> Int {
+  if @sheet_names.find_where(known => known == name) is some(number) { return number }
+  @sheet_names.push(name)
+  @sheet_names.size - 1
+}
+
+// A game is at most a day long, so it can only reach into the next week.
+fn overlaps_of(start: StartEntry, starts: [StartEntry]) -> List<Overlap> {
+  var overlaps = List<Overlap>()
+  for number, other in starts {
+    for weeks_later in -1..=1 {
+      shift = weeks_later * minutes_per_week
+      if start.begins < other.ends + shift and other.begins + shift < start.ends {
+        overlaps.push(Overlap { start: number, weeks_later })
+      }
+    }
+  }
+
+  overlaps
+}
+
+fn links_between(teams: [Team]) -> List<List<Bool>> {
+  List.filled_by(teams.size, a => {
+    List.filled_by(teams.size, b => a == b or teams[a].shares_player_with(teams[b]))
+  })
+}
+
+pub fn Board.spot_of(self, game: Int) -> Spot { @spots[game] else panic("the game is placed") }
+
+// The spot has to come from an opening whose evicted games have been lifted.
+pub fn Board.place(edit self, game: Int, spot: Spot) {
+  require @spots[game] is none
+
+  pairing = @pairings[game]
+  @spots[game] = spot
+  @start_games[spot.start][spot.week].push(game)
+  for team in [pairing.first, pairing.second] { @team_games[team][spot.week].push(game) }
+}
+
+pub fn Board.lift(edit self, game: Int) {
+  spot = @spot_of(game)
+  pairing = @pairings[game]
+  @spots[game] = none
+  @start_games[spot.start][spot.week].retain(other => other != game)
+  for team in [pairing.first, pairing.second] {
+    @team_games[team][spot.week].retain(other => other != game)
+  }
+}
+
+// Visits each game that's on the ice at some time during a game with this week and start.
+pub fn Board.each_overlapping(self, week: Int, start: Int, visit: fn(Int)) {
+  for overlap in @starts[start].overlaps {
+    games = @start_games[overlap.start].get(week + overlap.weeks_later) else continue
+    for game in games { visit(game) }
+  }
+}
+
+// Returns the cheapest way to fit a lifted game in at this week and start, where `prices` has the
+// price of evicting each game. Ties are broken at random.
+pub fn Board.opening(
+  self,
+  game: Int,
+  week: Int,
+  start: Int,
+  prices: [Int],
+  edit rng: Rng,
+) -> Opening {
+  pairing = @pairings[game]
+  var evicted = List<Int>()
+  @each_overlapping(week, start, other => {
+    if @are_linked(pairing, @pairings[other]) { evicted.push(other) }
+  })
+
+  for team in [pairing.first, pairing.second] {
+    games = @team_games[team][week]
+    if games.count(other => not evicted.has(other)) >= @leagues[pairing.league].games_per_week {
+      staying = games.filter(other => not evicted.has(other))
+      evicted.push(staying[cheapest(staying.size, at => prices[staying[at]], edit rng)])
+    }
+  }
+
+  var sheet_prices = List.filled(@sheet_names.size, 0)
+  @each_overlapping(week, start, other => {
+    if not evicted.has(other) { sheet_prices[@spot_of(other).sheet] += prices[other] }
+  })
+
+  sheets = @starts[start].sheets
+  sheet = sheets[cheapest(sheets.size, at => sheet_prices[sheets[at]], edit rng)]
+  @each_overlapping(week, start, other => {
+    if @spot_of(other).sheet == sheet { evicted.push_unique(other) }
+  })
+
+  Opening { spot: Spot { week, start, sheet }, price: evicted.sum(other => prices[other]), evicted }
+}
+
+fn Board.are_linked(self, a: Pairing, b: Pairing) -> Bool {
+  [a.first, a.second].any(team => @is_linked[team][b.first] or @is_linked[team][b.second])
+}
+
+// Returns the number below `count` that has the lowest price. Ties are broken at random.
+fn cheapest(count: Int, price_of: fn(Int) -> Int, edit rng: Rng) -> Int {
+  var best = 0, lowest = price_of(0), ties = 1
+  for candidate in 1..count {
+    price = price_of(candidate)
+    if price > lowest { continue }
+    ties = if price < lowest { 1 } else { ties + 1 }
+    lowest = price
+    if rng.below(ties) == 0 { best = candidate }
+  }
+
+  best
+}
+
+// Returns the games that have been placed.
+pub fn Board.games(self) -> List<Game> {
+  var games = List<Game>()
+  for game, pairing in @pairings {
+    spot = @spots[game] else continue
+    games.push(Game {
+      league: pairing.league,
+      first: @teams[pairing.first].index,
+      second: @teams[pairing.second].index,
+      week: u32(spot.week),
+      start: @starts[spot.start].index,
+      sheet: @sheet_names[spot.sheet],
+    })
+  }
+
+  games
+}

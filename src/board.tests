@@ -1,0 +1,57 @@
+import ./club_file
+
+// Games 0, 1 and 2 are Rocks v Brooms, Rocks v Hacks and Brooms v Hacks. Game 3 is Bats v Owls.
+fn sample_board() -> Board {
+  leagues = club_file.parse("""
+    sheets: A, B
+    league: Open
+      game length: 2:00
+      start: Mon 0:30
+      start: Tue 18:00
+      team: Rocks: Ann
+      team: Brooms
+      team: Hacks
+    league: Night
+      game length: 2:00
+      start: Mon 1:00
+      start: Sun 23:00 on A
+      team: Bats
+      team: Owls: Ann
+    """)
+  Board(leagues, [3, 2])
+}
+
+fn opening_for(board: Board, game: Int, week: Int, start: Int) -> Opening {
+  var rng = random.new(1)
+  board.opening(game, week, start, [10, 20, 30, 40], edit rng)
+}
+
+test "a game evicts one that shares a player with it, on any sheet" {
+  var board = sample_board()
+  board.place(0, Spot { week: 0, start: 0, sheet: 0 })
+  expect opening_for(board, 3, week: 0, start: 2).evicted == [0]
+  expect opening_for(board, 3, week: 1, start: 2).evicted == []
+}
+
+test "a game evicts its team's other game of the week" {
+  var board = sample_board()
+  board.place(0, Spot { week: 0, start: 0, sheet: 0 })
+  expect opening_for(board, 2, week: 0, start: 1).price == 10
+  board.lift(0)
+  expect opening_for(board, 2, week: 0, start: 1).price == 0
+}
+
+test "a game takes a free sheet, or else evicts the game on it, even in the next week" {
+  var board = sample_board()
+  board.place(2, Spot { week: 1, start: 0, sheet: 0 })
+  expect opening_for(board, 3, week: 1, start: 2)
+    == Opening { spot: Spot { week: 1, start: 2, sheet: 1 }, evicted: [], price: 0 }
+  expect opening_for(board, 3, week: 0, start: 3)
+    == Opening { spot: Spot { week: 0, start: 3, sheet: 0 }, evicted: [2], price: 30 }
+}
+
+test "placed games are given in their own league's terms" {
+  var board = sample_board()
+  board.place(3, Spot { week: 1, start: 3, sheet: 0 })
+  expect board.games() == [Game { league: 1, first: 0, second: 1, week: 1, start: 1, sheet: "A" }]
+}
