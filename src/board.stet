@@ -2,6 +2,7 @@
 // clash. Teams, starts and sheets are numbered across all leagues, so that lookups are quick.
 import random { Rng }
 import ./club { League, Team, minutes_per_week }
+import ./lowest
 import ./validity { Game }
 
 // A game that has to be played. Its position in `Board.pairings` is the game's number.
@@ -106,6 +107,12 @@ fn links_between(teams: [Team]) -> List<List<Bool>> {
   })
 }
 
+// A slot is a week and a start. Returns the number of them that the game's league has.
+pub fn Board.slot_count(self, game: Int) -> Int {
+  league = @leagues[@pairings[game].league]
+  league.weeks * league.starts.size
+}
+
 pub fn Board.spot_of(self, game: Int) -> Spot { @spots[game] else panic("the game is placed") }
 
 // The spot has to come from an opening whose evicted games have been lifted.
@@ -125,6 +132,14 @@ pub fn Board.lift(edit self, game: Int) {
   @start_games[spot.start][spot.week].retain(other => other != game)
   for team in [pairing.first, pairing.second] {
     @team_games[team][spot.week].retain(other => other != game)
+  }
+}
+
+// Puts every game back where it was when `spots` was copied from this board.
+pub fn Board.restore(edit self, spots: [Spot?]) {
+  for game, saved in spots {
+    if @spots[game] is not none { @lift(game) }
+    if saved is some(spot) { @place(game, spot) }
   }
 }
 
@@ -156,7 +171,7 @@ pub fn Board.opening(
     games = @team_games[team][week]
     if games.count(other => not evicted.has(other)) >= @leagues[pairing.league].games_per_week {
       staying = games.filter(other => not evicted.has(other))
-      evicted.push(staying[cheapest(staying.size, at => prices[staying[at]], edit rng)])
+      evicted.push(lowest.pick(staying, other => prices[other], edit rng))
     }
   }
 
@@ -165,8 +180,7 @@ pub fn Board.opening(
     if not evicted.has(other) { sheet_prices[@spot_of(other).sheet] += prices[other] }
   })
 
-  sheets = @starts[start].sheets
-  sheet = sheets[cheapest(sheets.size, at => sheet_prices[sheets[at]], edit rng)]
+  sheet = lowest.pick(@starts[start].sheets, each => sheet_prices[each], edit rng)
   @each_overlapping(week, start, other => {
     if @spot_of(other).sheet == sheet { evicted.push_unique(other) }
   })
@@ -176,20 +190,6 @@ pub fn Board.opening(
 
 fn Board.are_linked(self, a: Pairing, b: Pairing) -> Bool {
   [a.first, a.second].any(team => @is_linked[team][b.first] or @is_linked[team][b.second])
-}
-
-// Returns the number below `count` that has the lowest price. Ties are broken at random.
-fn cheapest(count: Int, price_of: fn(Int) -> Int, edit rng: Rng) -> Int {
-  var best = 0, lowest = price_of(0), ties = 1
-  for candidate in 1..count {
-    price = price_of(candidate)
-    if price > lowest { continue }
-    ties = if price < lowest { 1 } else { ties + 1 }
-    lowest = price
-    if rng.below(ties) == 0 { best = candidate }
-  }
-
-  best
 }
 
 // Returns the games that have been placed.

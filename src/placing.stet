@@ -1,0 +1,66 @@
+// Finds a spot for every game. A waiting game takes the spot where it evicts the least, and the
+// games that it evicts wait their turn. A game's price rises each time that it's evicted, which
+// steers the search away from going in circles.
+import random { Rng }
+import ./board { Board, Opening }
+import ./lowest { Lowest }
+
+// Now and then a game takes a spot at random, in case its cheap ones all lead back to where it was.
+// Doing so more often undoes the progress of a large league.
+const steps_per_random_move = 1000
+
+// Places the games, and returns those that are left over, none of which has a free spot.
+// It gives up after `patience` steps without progress, and goes back to the fullest board it saw.
+pub fn place(edit board: Board, games: [Int], patience: Int, edit rng: Rng) -> List<Int> {
+  var waiting = fill_free_spots(edit board, games, edit rng)
+  var prices = List.filled(board.pairings.size, 1)
+  var best_spots = copy board.spots, best_waiting = copy waiting, stalled = 0
+  while not waiting.is_empty() and stalled < patience {
+    game = waiting.swap_remove(rng.below(waiting.size))
+    slots = if rng.below(steps_per_random_move) == 0 { 1 } else { board.slot_count(game) }
+    opening = cheapest_opening(board, game, slots, prices, edit rng)
+    for other in opening.evicted {
+      board.lift(other)
+      prices[other] += 1
+      waiting.push(other)
+    }
+
+    board.place(game, opening.spot)
+    stalled += 1
+    if waiting.size < best_waiting.size {
+      (best_spots, best_waiting, stalled) = (board.spots, waiting, 0)
+    }
+  }
+
+  board.restore(best_spots)
+  fill_free_spots(edit board, best_waiting, edit rng).sorted()
+}
+
+// Places each game that needn't evict another, and returns the rest.
+fn fill_free_spots(edit board: Board, games: [Int], edit rng: Rng) -> List<Int> {
+  prices = List.filled(board.pairings.size, 1)
+  var shuffled = copy games, rest = List<Int>()
+  rng.shuffle(edit shuffled)
+  for game in shuffled {
+    opening = cheapest_opening(board, game, board.slot_count(game), prices, edit rng)
+    if opening.evicted.is_empty() { board.place(game, opening.spot) } else { rest.push(game) }
+  }
+
+  rest
+}
+
+// Compares this many of the game's slots, beginning with a random one.
+fn cheapest_opening(board: Board, game: Int, slots: Int, prices: [Int], edit rng: Rng) -> Opening {
+  starts = board.leagues[board.pairings[game].league].starts
+  slot_count = board.slot_count(game)
+  offset = rng.below(slot_count)
+  var lowest = Lowest(), best: Opening? = none
+  for step in 0..slots {
+    slot = (offset + step) % slot_count
+    opening = board.opening(game, slot / starts.size, starts[slot % starts.size], prices, edit rng)
+    if opening.evicted.is_empty() { return opening }
+    if lowest.offer(opening.price, edit rng) { best = opening }
+  }
+
+  best else panic("a league that's searched has a week and a start")
+}

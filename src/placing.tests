@@ -1,0 +1,30 @@
+import ./club { League }
+import ./samples
+import ./validity
+
+fn leftover_count(leagues: [League]) -> Int {
+  var work = Board(leagues, leagues.map(league => league.weeks else panic("samples give weeks")))
+  var rng = random.new(1)
+  left = place(edit work, List.filled_by(work.pairings.size, game => game), 5000, edit rng)
+  expect validity.passes_check(leagues, work.games()) == left.is_empty()
+  expect work.games().size + left.size == work.pairings.size
+  left.size
+}
+
+test "a round robin fits with no week or sheet to spare" {
+  teams = each(2..=16)
+  weeks = teams - 1 + teams % 2
+  expect leftover_count([samples.league("Open", teams, sheets: teams / 2, starts: 1, weeks)]) == 0
+}
+
+test "leagues fill the same ice and keep their shared players apart" {
+  var leagues =
+    ["Open", "Mixed"].map(name => samples.league(name, 8, sheets: 4, starts: 2, weeks: 7))
+  for team in 0..4 { samples.share_player(edit leagues, "Player {team}", team) }
+  expect leftover_count(leagues) == 0
+}
+
+test "when the ice runs out, all of it has been used" {
+  leagues = ["Open", "Mixed"].map(name => samples.league(name, 4, sheets: 3, starts: 1, weeks: 3))
+  expect leftover_count(leagues) == 3
+}

@@ -1,0 +1,24 @@
+// Leagues for several modules' tests.
+import ./club { League, Player, SeasonWeeks, Start, Team }
+
+// Its games take two hours and start on Monday, at 18:00, 20:00 and so on. The last start is late,
+// unless it's the only one.
+pub fn league(name: Str, teams: Size, sheets: Size, starts: Size, weeks: SeasonWeeks?) -> League {
+  League {
+    name,
+    teams: List.filled_by(teams, team => Team { name: "{name} {team + 1}" }),
+    starts: List.filled_by(starts, start => Start {
+      day: :monday,
+      minute: (18 + 2 * start) * 60,
+      sheets: List.filled_by(sheets, sheet => "Sheet {sheet + 1}"),
+      is_late: start > 0 and start == starts - 1,
+    }),
+    game_minutes: 120,
+    weeks,
+  }
+}
+
+// Puts a player on this team of every league.
+pub fn share_player(edit leagues: [League], name: Str, team: Size) {
+  for edit each in leagues { each.teams[team].players.push(Player(name)) }
+}
