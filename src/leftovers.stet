@@ -1,0 +1,75 @@
+// Explains why a game that the search couldn't place has nowhere to go.
+import ./board { Board }
+import ./club { League, Team }
+
+// `slots` is the number of start times in the league's whole season.
+pub data Leftover { league: Text, first: Text, second: Text, slots: Int, blocks: List<Block> }
+
+// A slot can be blocked for several reasons, and then it counts under each.
+pub data Block { reason: Reason, slots: Int }
+
+pub type Reason =
+  | player_is_busy(player: Text, team: Text, league: Text)
+  | sheets_are_taken(leagues: List<Text>)
+  | team_is_busy(team: Text)  // It's playing then, or has all its games for that week.
+
+pub fn explain(leagues: [League], board: Board, game: Int) -> Leftover {
+  pairing = board.pairings[game]
+  league = board.leagues[pairing.league]
+  var counts = Map<Reason, Int>()
+  for week in 0..league.weeks {
+    for start in league.starts {
+      for reason in reasons_at(leagues, board, game, week, start) { counts.increment(reason) }
+    }
+  }
+
+  blocks = counts.map((reason, slots) => Block { reason, slots })
+  Leftover {
+    league: leagues[pairing.league].name,
+    first: team_at(leagues, board, pairing.first).name,
+    second: team_at(leagues, board, pairing.second).name,
+    slots: board.slot_count(game),
+    blocks: blocks.sorted_by(block => -block.slots),
+  }
+}
+
+fn reasons_at(leagues: [League], board: Board, game: Int, week: Int, start: Int) -> Set<Reason> {
+  var others = List<Int>()
+  board.each_overlapping(week, start, other => others.push(other))
+
+  var reasons = Set<Reason>()
+  pairing = board.pairings[game]
+  for team in [pairing.first, pairing.second] {
+    if board.team_games[team][week].size >= board.leagues[pairing.league].games_per_week {
+      _ = reasons.add(:team_is_busy(team_at(leagues, board, team).name))
+    }
+
+    for other in others {
+      for playing in [board.pairings[other].first, board.pairings[other].second] {
+        reasons.extend(clashes(leagues, board, team, playing))
+      }
+    }
+  }
+
+  sheets = board.starts[start].sheets
+  holders = others.filter(other => sheets.has(board.spot_of(other).sheet))
+  if sheets.all(sheet => holders.any(other => board.spot_of(other).sheet == sheet)) {
+    names = Set.of(holders.map(other => leagues[board.pairings[other].league].name))
+    _ = reasons.add(:sheets_are_taken(names.keys().sorted()))
+  }
+
+  reasons
+}
+
+// Returns the reasons that `team` can't play while `playing` is on the ice.
+fn clashes(leagues: [League], board: Board, team: Int, playing: Int) -> List<Reason> {
+  other = team_at(leagues, board, playing)
+  if playing == team { return [:team_is_busy(other.name)] }
+  league = leagues[board.teams[playing].league]
+  shared = team_at(leagues, board, team).players.filter(player => other.has_player(player.key))
+  shared.map(player => Reason.player_is_busy(player.name, other.name, league.name))
+}
+
+fn team_at(leagues: [League], board: Board, team: Int) -> read Team {
+  leagues[board.teams[team].league].teams[board.teams[team].index]
+}

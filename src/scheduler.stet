@@ -1,0 +1,41 @@
+// The library's entry point, which turns leagues into a draw.
+import random
+import ./board { Board }
+import ./club { League }
+import ./draw { Draw }
+import ./leftovers { Leftover }
+import ./obstacles { Obstacle }
+import ./placing
+
+// How long the search goes on without progress. Twice the effort is about twice as long.
+pub type Effort = Int where 1 <= it <= 1_000_000
+
+// The same leagues and options always give the same draw.
+pub data Options { seed: Int = 1, effort: Effort = 10 }
+
+pub type NoDraw =
+  | impossible(List<Obstacle>)
+  | not_found(List<Leftover>)  // These games had no place in the fullest draw that was tried.
+
+const placing_steps_per_effort = 10_000
+
+pub fn build(leagues: [League], options: Options = Options {}) -> Draw fails NoDraw {
+  claim if succeeds { result.leagues == leagues }
+
+  found = obstacles.find(leagues)
+  if not found.is_empty() { fail :impossible(found) }
+
+  var work = Board(leagues, leagues.map(first_length)), rng = random.new(options.seed)
+  games = List.filled_by(work.pairings.size, game => game)
+  left = placing.place(edit work, games, options.effort * placing_steps_per_effort, edit rng)
+  if not left.is_empty() {
+    fail :not_found(left.map(game => leftovers.explain(leagues, work, game)))
+  }
+
+  in_order = work.games().sorted_by(game => game.begins(leagues))
+  Draw.of(leagues, in_order) else panic("the search placed games that break a rule")
+}
+
+fn first_length(league: League) -> Int {
+  league.weeks else obstacles.fewest_weeks(league) else panic("no ice is an obstacle")
+}

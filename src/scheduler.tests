@@ -1,0 +1,60 @@
+import ./leftovers { Block }
+import ./samples
+
+const quick = Options { effort: 1 }
+
+fn leftovers_of(leagues: [League]) -> List<Leftover> {
+  _ = build(leagues, quick) catch :not_found(left) { return left }
+  []
+}
+
+test "a draw has every game, in order of time" {
+  leagues = [samples.league("Open", 7, sheets: 2, starts: 2, weeks: 7)]
+  games = build(leagues, quick).games
+  expect games.size == 21 and games.map(game => game.begins(leagues)).is_sorted()
+}
+
+test "the seed decides which draw is found" {
+  leagues = [samples.league("Open", 6, sheets: 3, starts: 1, weeks: 5)]
+  expect build(leagues, quick).games == build(leagues, quick).games
+  expect build(leagues, quick).games != build(leagues, Options { ..quick, seed: 2 }).games
+}
+
+test "with nobody to play, there are no games" {
+  expect build([]).games == []
+  expect build([samples.league("Open", each(0, 1), sheets: 0, starts: 0, weeks: none)]).games == []
+}
+
+test "opponents who share a player are refused without a search" {
+  var leagues = [samples.league("Open", 3, sheets: 1, starts: 1, weeks: 9)]
+  for team in [0, 2] { samples.share_player(edit leagues, "Ann", team) }
+  expect build(leagues) fails :impossible([
+    :opponents_share_player("Open", "Open 1", "Open 3", "Ann"),
+  ])
+}
+
+test "a player who has more games than there are times is named" {
+  var leagues = [
+    samples.league("Open", 2, sheets: 2, starts: 1, weeks: 1),
+    samples.league("Mixed", 2, sheets: 2, starts: 1, weeks: 1),
+  ]
+  samples.share_player(edit leagues, "Ann", 1)
+  [left] = leftovers_of(leagues) else panic("one of the two games fits")
+  other = if left.league == "Open" { "Mixed" } else { "Open" }
+  expect left == Leftover {
+    league: left.league,
+    first: "{left.league} 1",
+    second: "{left.league} 2",
+    slots: 1,
+    blocks: [Block { reason: :player_is_busy("Ann", "{other} 2", other), slots: 1 }],
+  }
+}
+
+test "leagues that need more ice than they have between them are told so" {
+  left = leftovers_of(["Open", "Mixed"].map(name => samples.league(name, 4, 3, 1, weeks: 3)))
+  expect left.size == 3
+  for game in left {
+    expect game.blocks.has(Block { reason: :sheets_are_taken(["Mixed", "Open"]), slots: 3 })
+    expect game.blocks.any(block => block.reason == :team_is_busy(game.first))
+  }
+}
