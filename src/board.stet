@@ -28,7 +28,7 @@ pub data StartEntry {
 // A start whose games are on the ice at the same time as another's, if they're this much later.
 pub data Overlap { start: Int, weeks_later: Int }
 
-pub data LeagueEntry { starts: List<Int>, weeks: Int, games_per_week: Int }
+pub data LeagueEntry { starts: List<Int>, weeks: Int, can_grow: Bool, games_per_week: Int }
 
 pub type Board {
   pub readonly leagues: List<LeagueEntry> = [],
@@ -77,8 +77,23 @@ fn Board.add_league(edit self, league: League, weeks: Int) {
     @start_games.push(List.filled(weeks, List<Int>()))
   }
 
-  @leagues.push(LeagueEntry { starts, weeks, games_per_week: league.games_per_week })
+  can_grow = league.weeks is none
+  @leagues.push(LeagueEntry { starts, weeks, can_grow, games_per_week: league.games_per_week })
 }
+
+pub fn Board.add_weeks(edit self, league: Int, count: Size) {
+  require @leagues[league].can_grow
+
+  @leagues[league].weeks += count
+  for start in @leagues[league].starts { @start_games[start].grow_by(count, []) }
+  for team, entry in @teams {
+    if entry.league == league { @team_games[team].grow_by(count, []) }
+  }
+}
+
+pub fn Board.all_games(self) -> List<Int> { List.filled_by(@pairings.size, game => game) }
+
+pub fn Board.league_of(self, game: Int) -> read LeagueEntry { @leagues[@pairings[game].league] }
 
 fn Board.sheet_number(edit self, name: Str) -> Int {
   if @sheet_names.find_where(known => known == name) is some(number) { return number }
@@ -109,7 +124,7 @@ fn links_between(teams: [Team]) -> List<List<Bool>> {
 
 // A slot is a week and a start. Returns the number of them that the game's league has.
 pub fn Board.slot_count(self, game: Int) -> Int {
-  league = @leagues[@pairings[game].league]
+  league = @league_of(game)
   league.weeks * league.starts.size
 }
 

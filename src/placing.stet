@@ -9,31 +9,48 @@ import ./lowest { Lowest }
 // Doing so more often undoes the progress of a large league.
 const steps_per_random_move = 1000
 
-// Places the games, and returns those that are left over, none of which has a free spot.
-// It gives up after `patience` steps without progress, and goes back to the fullest board it saw.
+// Games whose season has a fixed length come first, since more weeks can be found for the others.
+type Waiting { fixed: List<Int> = [], flexible: List<Int> = [] }
+
+fn Waiting.add(edit self, board: Board, game: Int) {
+  if board.league_of(game).can_grow { @flexible.push(game) } else { @fixed.push(game) }
+}
+
+fn Waiting.next(edit self, edit rng: Rng) -> Int? {
+  edit games = if @fixed.is_empty() { @flexible } else { @fixed }
+  if games.is_empty() { none } else { games.swap_remove(rng.below(games.size)) }
+}
+
+fn Waiting.sizes(self) -> (Int, Int) { (@fixed.size, @flexible.size) }
+
+// Places the games, and returns those that are left over, none of which has a free spot. It gives
+// up after `patience` steps without progress, and goes back to the fullest board that it saw. If
+// none of `games` has a fixed season, then none of those that are left over has.
 pub fn place(edit board: Board, games: [Int], patience: Int, edit rng: Rng) -> List<Int> {
-  var waiting = fill_free_spots(edit board, games, edit rng)
+  var waiting = Waiting {}
+  for game in fill_free_spots(edit board, games, edit rng) { waiting.add(board, game) }
+
   var prices = List.filled(board.pairings.size, 1)
   var best_spots = copy board.spots, best_waiting = copy waiting, stalled = 0
-  while not waiting.is_empty() and stalled < patience {
-    game = waiting.swap_remove(rng.below(waiting.size))
+  while stalled < patience {
+    game = waiting.next(edit rng) else break
     slots = if rng.below(steps_per_random_move) == 0 { 1 } else { board.slot_count(game) }
     opening = cheapest_opening(board, game, slots, prices, edit rng)
     for other in opening.evicted {
       board.lift(other)
       prices[other] += 1
-      waiting.push(other)
+      waiting.add(board, other)
     }
 
     board.place(game, opening.spot)
     stalled += 1
-    if waiting.size < best_waiting.size {
+    if waiting.sizes() < best_waiting.sizes() {
       (best_spots, best_waiting, stalled) = (board.spots, waiting, 0)
     }
   }
 
   board.restore(best_spots)
-  fill_free_spots(edit board, best_waiting, edit rng).sorted()
+  fill_free_spots(edit board, best_waiting.fixed + best_waiting.flexible, edit rng).sorted()
 }
 
 // Places each game that needn't evict another, and returns the rest.
@@ -51,7 +68,7 @@ fn fill_free_spots(edit board: Board, games: [Int], edit rng: Rng) -> List<Int> 
 
 // Compares this many of the game's slots, beginning with a random one.
 fn cheapest_opening(board: Board, game: Int, slots: Int, prices: [Int], edit rng: Rng) -> Opening {
-  starts = board.leagues[board.pairings[game].league].starts
+  starts = board.league_of(game).starts
   slot_count = board.slot_count(game)
   offset = rng.below(slot_count)
   var lowest = Lowest(), best: Opening? = none

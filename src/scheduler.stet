@@ -1,5 +1,5 @@
 // The library's entry point, which turns leagues into a draw.
-import random
+import random { Rng }
 import ./board { Board }
 import ./club { League }
 import ./draw { Draw }
@@ -26,11 +26,9 @@ pub fn build(leagues: [League], options: Options = Options {}) -> Draw fails NoD
   if not found.is_empty() { fail :impossible(found) }
 
   var work = Board(leagues, leagues.map(first_length)), rng = random.new(options.seed)
-  games = List.filled_by(work.pairings.size, game => game)
-  left = placing.place(edit work, games, options.effort * placing_steps_per_effort, edit rng)
-  if not left.is_empty() {
-    fail :not_found(left.map(game => leftovers.explain(leagues, work, game)))
-  }
+  patience = options.effort * placing_steps_per_effort
+  place_fixed_seasons(edit work, leagues, patience, edit rng)
+  place_flexible_seasons(edit work, leagues, patience, edit rng)
 
   in_order = work.games().sorted_by(game => game.begins(leagues))
   Draw.of(leagues, in_order) else panic("the search placed games that break a rule")
@@ -38,4 +36,27 @@ pub fn build(leagues: [League], options: Options = Options {}) -> Draw fails NoD
 
 fn first_length(league: League) -> Int {
   league.weeks else obstacles.fewest_weeks(league) else panic("no ice is an obstacle")
+}
+
+fn place_fixed_seasons(edit work: Board, leagues: [League], patience: Int, edit rng: Rng) {
+  games = work.all_games().filter(game => not work.league_of(game).can_grow)
+  left = placing.place(edit work, games, patience, edit rng)
+  if not left.is_empty() {
+    fail NoDraw.not_found(left.map(game => leftovers.explain(leagues, work, game)))
+  }
+}
+
+// This always ends, because a league that keeps growing comes to weeks that are empty.
+fn place_flexible_seasons(edit work: Board, leagues: [League], patience: Int, edit rng: Rng) {
+  var left = work.all_games().filter(game => work.league_of(game).can_grow)
+  loop {
+    left = placing.place(edit work, left, patience, edit rng)
+    if left.is_empty() { return }
+    for index, league in leagues {
+      count = left.count(game => work.pairings[game].league == index)
+      if count > 0 {
+        work.add_weeks(index, max(1, count / obstacles.weekly_limit(league).games))
+      }
+    }
+  }
 }

@@ -58,3 +58,24 @@ test "leagues that need more ice than they have between them are told so" {
     expect game.blocks.any(block => block.reason == :team_is_busy(game.first))
   }
 }
+
+test "a season with no length is as short as its teams and its ice allow" {
+  (teams, sheets, weeks) = each((8, 4, 7), (9, 6, 9), (8, 3, 10), (5, 1, 10))
+  expect build([samples.league("Open", teams, sheets, 1, weeks: none)], quick).weeks(0) == weeks
+}
+
+test "seasons grow until a shared player has a week for each game" {
+  var leagues = ["Open", "Mixed"].map(name => samples.league(name, 4, 4, 1, weeks: none))
+  samples.share_player(edit leagues, "Ann", 0)
+  built = build(leagues, quick)
+  expect max(built.weeks(0), built.weeks(1)) == 6
+}
+
+test "a season with no length makes way for one that has a length" {
+  leagues = [
+    samples.league("Open", 6, sheets: 3, starts: 1, weeks: none),
+    samples.league("Mixed", 6, sheets: 3, starts: 1, weeks: 5),
+  ]
+  built = build(leagues, quick)
+  expect (built.weeks(0), built.weeks(1)) == (10, 5)
+}
