@@ -1,5 +1,6 @@
 // The library's entry point, which turns leagues into a draw.
 import random { Rng }
+import ./balancing
 import ./board { Board }
 import ./club { League }
 import ./draw { Draw }
@@ -18,6 +19,7 @@ pub type NoDraw =
   | not_found(List<Leftover>)  // These games had no place in the fullest draw that was tried.
 
 const placing_steps_per_effort = 10_000
+const balancing_tries_per_effort = 5_000
 
 pub fn build(leagues: [League], options: Options = Options {}) -> Draw fails NoDraw {
   claim if succeeds { result.leagues == leagues }
@@ -29,6 +31,7 @@ pub fn build(leagues: [League], options: Options = Options {}) -> Draw fails NoD
   patience = options.effort * placing_steps_per_effort
   place_fixed_seasons(edit work, leagues, patience, edit rng)
   place_flexible_seasons(edit work, leagues, patience, edit rng)
+  balancing.balance(edit work, options.effort * balancing_tries_per_effort, edit rng)
 
   in_order = work.games().sorted_by(game => game.begins(leagues))
   Draw.of(leagues, in_order) else panic("the search placed games that break a rule")

@@ -1,0 +1,139 @@
+// Evens out the byes and late games of a full board. Each try moves one game, and then finds spots
+// for the games that it displaced. It's kept if they all found one and the draw is no less fair.
+import random { Rng }
+import ./board { Board, Opening, Spot }
+import ./lowest { Lowest }
+
+// How hard a season is on a team. Each part is made of squares, so its sum over the teams falls as
+// the load is shared more evenly.
+data Burden {
+  counts: Int,   // From the team's number of byes, and its number of late games.
+  layoffs: Int,  // From the length of each run of byes.
+}
+
+// What a try may not make worse. The counts always matter more than the layoffs.
+type Goal = counts | counts_and_layoffs
+
+// A game that a try has lifted, and where it was.
+data Move { game: Int, from: Spot }
+
+// This is the price of a game that a try has already moved. No other set of games costs as much.
+const pinned = 1 << 32
+
+// Stops once `patience` tries in a row have gained nothing.
+pub fn balance(edit board: Board, patience: Int, edit rng: Rng) {
+  if board.pairings.is_empty() { return }
+
+  // The counts get a search of their own, since guarding the layoffs would rule out useful moves.
+  for goal in Goal.all { improve(edit board, goal, patience, edit rng) }
+}
+
+fn improve(edit board: Board, goal: Goal, patience: Int, edit rng: Rng) {
+  var burdens = List.filled_by(board.teams.size, team => burden_of(board, team))
+  var prices = List.filled(board.pairings.size, 1), moves = List<Move>(), stalled = 0
+  while stalled < patience {
+    stalled += 1
+    moves.clear()
+    is_full = try_moves(edit board, edit moves, edit prices, edit rng)
+    for move in moves { prices[move.game] = 1 }
+    if not is_full {
+      undo(edit board, moves)
+      continue
+    }
+
+    changed = burdens_after(board, moves)
+    counts = changed.sum(((team, burden)) => burden.counts - burdens[team].counts)
+    layoffs = changed.sum(((team, burden)) => burden.layoffs - burdens[team].layoffs)
+    change = (counts, if goal is :counts { 0 } else { layoffs })
+    if change > (0, 0) {
+      undo(edit board, moves)
+      continue
+    }
+
+    for (team, burden) in changed { burdens[team] = burden }
+    if change < (0, 0) { stalled = 0 }
+  }
+}
+
+fn burden_of(board: Board, team: Int) -> Burden {
+  var byes = 0, late = 0, run = 0, layoffs = 0
+  for games in board.team_games[team] {
+    if games.is_empty() {
+      byes += 1
+      run += 1
+      continue
+    }
+
+    late += games.count(game => board.starts[board.spot_of(game).start].is_late)
+    layoffs += run * run
+    run = 0
+  }
+
+  Burden { counts: byes * byes + late * late, layoffs: layoffs + run * run }
+}
+
+fn burdens_after(board: Board, moves: [Move]) -> List<(Int, Burden)> {
+  var teams = List<Int>()
+  for move in moves {
+    teams.push_unique(board.pairings[move.game].first)
+    teams.push_unique(board.pairings[move.game].second)
+  }
+
+  teams.map(team => (team, burden_of(board, team)))
+}
+
+// Sends a random game to a random slot. The games that it displaces move within the week that it
+// left and the week that it went to, and each moves only once. Returns false if one has no spot.
+fn try_moves(edit board: Board, edit moves: List<Move>, edit prices: [Int], edit rng: Rng) -> Bool {
+  game = rng.below(board.pairings.size)
+  from = board.spot_of(game)
+  week = if rng.chance(0.5) { from.week } else { rng.below(board.league_of(game).weeks) }
+  start = rng.choice(board.league_of(game).starts) else panic("a placed game has a start")
+  weeks: List<Int> = if week == from.week { [week] } else { [from.week, week] }
+  moves.push(Move { game, from })
+  board.lift(game)
+
+  var opening = board.opening(game, week, start, prices, edit rng), done = 0
+  loop {
+    for other in opening.evicted {
+      moves.push(Move { game: other, from: board.spot_of(other) })
+      board.lift(other)
+    }
+
+    board.place(moves[done].game, opening.spot)
+    prices[moves[done].game] = pinned
+    done += 1
+    if done == moves.size { return true }
+    opening = gentlest_opening(board, moves[done], weeks, prices, edit rng) else return false
+  }
+}
+
+// Displaces the fewest games, and then prefers to keep a late game late or an early one early.
+fn gentlest_opening(
+  board: Board,
+  move: Move,
+  weeks: [Int],
+  prices: [Int],
+  edit rng: Rng,
+) -> Opening? {
+  league = board.league_of(move.game)
+  was_late = board.starts[move.from.start].is_late
+  var lowest = Lowest(), best: Opening? = none
+  for week in weeks {
+    if week >= league.weeks { continue }
+    for start in league.starts {
+      opening = board.opening(move.game, week, start, prices, edit rng)
+      price = 2 * opening.price + Int(board.starts[start].is_late != was_late)
+      if opening.price < pinned and lowest.offer(price, edit rng) { best = opening }
+    }
+  }
+
+  best
+}
+
+fn undo(edit board: Board, moves: [Move]) {
+  for move in moves {
+    if board.spots[move.game] is not none { board.lift(move.game) }
+    board.place(move.game, move.from)
+  }
+}

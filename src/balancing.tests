@@ -1,0 +1,47 @@
+import ./draw { Draw }
+import ./samples
+import ./scheduler { Options, build }
+
+const quick = Options { effort: 1 }
+
+fn late_counts(built: Draw, league: Size) -> List<Int> {
+  List.filled_by(built.leagues[league].teams.size, team => built.late_games(league, team))
+}
+
+fn is_even(counts: [Int]) -> Bool { counts.all(a => counts.all(b => a - b <= 1)) }
+
+test "late games are as few as the ice allows, and within one of each other" {
+  teams = each(6..=11)
+  weeks = teams - 1 + teams % 2
+  sheets = (teams / 2).ceil_div(2)
+  counts = late_counts(build([samples.league("Open", teams, sheets, 2, weeks)], quick), 0)
+  expect is_even(counts)
+  expect counts.sum() == 2 * (teams / 2 - sheets) * weeks
+}
+
+test "nobody plays late if there's room to play early" {
+  built = build([samples.league("Open", 6, sheets: 3, starts: 2, weeks: 5)], quick)
+  expect late_counts(built, 0).sum() == 0
+}
+
+test "late games are even across leagues that share ice and players" {
+  var leagues = ["Open", "Mixed"].map(name => samples.league(name, 6, 3, 2, weeks: 5))
+  for team in 0..2 { samples.share_player(edit leagues, "Player {team}", team) }
+  built = build(leagues, quick)
+  expect is_even(late_counts(built, 0) + late_counts(built, 1))
+}
+
+test "byes are even when teams may play twice in a week" {
+  var leagues = [samples.league("Open", 6, sheets: 1, starts: 2, weeks: 8)]
+  leagues[0].games_per_week = 2
+  built = build(leagues, quick)
+  for team in 0..6 { expect built.bye_weeks(0, team).size == 3 }
+}
+
+test "a team's byes are kept apart" {
+  built = build([samples.league("Open", 8, sheets: 3, starts: 1, weeks: 10)], quick)
+  for team in 0..8 {
+    byes = built.bye_weeks(0, team)
+    expect byes.size == 3 and not byes.any(week => byes.has(week + 1))
+  }
+}
