@@ -1,0 +1,160 @@
+// Compares the library with a model that tries every possible draw of a tiny club. The model
+// follows SPEC.md and NOTES.md, and calls none of the library's logic.
+import random { Rng }
+import ./club { Day, League, Player, Start, Team }
+import ./draw { Draw }
+import ./scheduler { Options, build }
+
+// `hours` lists each hour of the season that the game takes. Teams count as people too.
+data Booking {
+  teams: List<Text>,
+  people: List<Text>,
+  week: Int,
+  hours: List<Int>,
+  sheet: Text,
+  is_late: Bool,
+}
+
+// Some of these overlap, some just touch, and the last runs into the next week.
+const times: List<(Day, Int)> = [(:monday, 0), (:monday, 1), (:monday, 2), (:sunday, 23)]
+
+fn random_league(name: Str, team_count: Size, edit rng: Rng) -> League {
+  var teams = List.filled_by(team_count, team => Team { name: "{name} {team}" })
+  for player in ["Ann", "Bo"] {
+    if rng.chance(0.7) { teams[rng.below(team_count)].players.push(Player(player)) }
+  }
+
+  if rng.chance(0.05) { teams[0].players.push(Player("Bo")) }
+  starts = rng.sample(times, rng.between(1, 2)).map(((day, hour)) => Start {
+    day,
+    minute: hour * 60,
+    sheets: rng.sample<Text>(["A", "B"], rng.between(1, 2)),
+    is_late: rng.chance(0.5),
+  })
+
+  League {
+    name,
+    teams,
+    starts,
+    game_minutes: 60 * rng.between(1, 2),
+    weeks: min(3, rng.between(1, 6)),
+    games_per_week: rng.between(1, 2),
+  }
+}
+
+fn random_club(seed: Int) -> List<League> {
+  var rng = random.new(seed)
+  if rng.chance(0.3) { return [random_league("Open", 4, edit rng)] }
+  [random_league("Open", 3, edit rng), random_league("Mixed", rng.between(2, 3), edit rng)]
+}
+
+fn season(league: League) -> Int { league.weeks else panic("these leagues have a length") }
+
+fn booking(league: League, a: Team, b: Team, week: Int, start: Start, sheet: Str) -> Booking {
+  hour = (week * 7 + Int(start.day)) * 24 + start.minute / 60
+  Booking {
+    teams: [a.name, b.name],
+    people: (a.players + b.players).map(player => player.name) + [a.name, b.name],
+    week,
+    hours: List.filled_by(league.game_minutes / 60, offset => hour + offset),
+    sheet,
+    is_late: start.is_late,
+  }
+}
+
+// A game, with its league's weekly limit and every booking that it could have.
+data Choice { games_per_week: Int, bookings: List<Booking> }
+
+fn choices_of(leagues: [League]) -> List<Choice> {
+  var choices = List<Choice>()
+  for league in leagues {
+    for index, a in league.teams {
+      for b in league.teams[index + 1..] {
+        var bookings = List<Booking>()
+        for week in 0..season(league) {
+          for start in league.starts {
+            for sheet in start.sheets { bookings.push(booking(league, a, b, week, start, sheet)) }
+          }
+        }
+
+        if a.players.any(player => b.players.has(player)) { bookings.clear() }
+        choices.push(Choice { games_per_week: league.games_per_week, bookings })
+      }
+    }
+  }
+
+  choices
+}
+
+fn fits(booked: [Booking], next: Booking, games_per_week: Int) -> Bool {
+  for other in booked {
+    if not other.hours.any(hour => next.hours.has(hour)) { continue }
+    if other.sheet == next.sheet or other.people.any(name => next.people.has(name)) { return false }
+  }
+
+  next.teams.all(team => {
+    booked.count(other => other.week == next.week and other.teams.has(team)) < games_per_week
+  })
+}
+
+fn unfairness(leagues: [League], booked: [Booking]) -> Int {
+  leagues.sum(league => league.teams.sum(team => {
+    late = booked.count(game => game.is_late and game.teams.has(team.name))
+    var byes = 0
+    for week in 0..season(league) {
+      if not booked.any(game => game.week == week and game.teams.has(team.name)) { byes += 1 }
+    }
+
+    byes * byes + late * late
+  }))
+}
+
+// Returns the lowest unfairness of any way to finish the draw, or none if there's no way.
+fn fairest(leagues: [League], choices: [Choice], edit booked: List<Booking>) -> Int? {
+  choice = choices.first() else return unfairness(leagues, booked)
+  var scores = List<Int>()
+  for next in choice.bookings {
+    if not fits(booked, next, choice.games_per_week) { continue }
+    booked.push(next)
+    if fairest(leagues, choices[1..], edit booked) is some(score) { scores.push(score) }
+    _ = booked.pop()
+  }
+
+  scores.min()
+}
+
+fn reported_unfairness(built: Draw) -> Int {
+  var total = 0
+  for index, league in built.leagues {
+    for team in 0..league.teams.size {
+      total += built.bye_weeks(index, team).size.pow(2) + built.late_games(index, team).pow(2)
+    }
+  }
+
+  total
+}
+
+fn library_result(leagues: [League]) -> Int? {
+  reported_unfairness(build(leagues, Options { effort: 1 }) catch _ { return none })
+}
+
+test "a tiny club gets a draw whenever it has one, and the fairest" {
+  set_time_limit(120s)
+  var with_a_draw = 0
+  for seed in 0..150 {
+    leagues = random_club(seed)
+    var booked = List<Booking>()
+    best = fairest(leagues, choices_of(leagues), edit booked)
+    expect (seed, library_result(leagues)) == (seed, best)
+    if best is not none { with_a_draw += 1 }
+  }
+
+  // Both outcomes have to be common, or this would show little.
+  expect 40 <= with_a_draw <= 110
+}
+
+test "a tiny club always gets a draw if its seasons may grow" (seed: u32) {
+  leagues = random_club(seed).map(league => League { ..league, weeks: none })
+  is_playable = choices_of(random_club(seed)).all(choice => not choice.bookings.is_empty())
+  expect (library_result(leagues) is not none) == is_playable
+}
