@@ -11,8 +11,11 @@ import ./placing
 // How long the search goes on without progress. Twice the effort is about twice as long.
 pub type Effort = Int where 1 <= it <= 1_000_000
 
+pub const default_seed = 1
+pub const default_effort = 10
+
 // The same leagues and options always give the same draw.
-pub data Options { seed: Int = 1, effort: Effort = 10 }
+pub data Options { seed: Int = default_seed, effort: Effort = default_effort }
 
 pub type NoDraw =
   | impossible(List<Obstacle>)
