@@ -5,9 +5,9 @@
   of a league all have the same number of byes. A league can allow more with `games per week`.
 - **How long is a season?** The spec's file doesn't give a length. A league may give `weeks`.
   Otherwise it gets as few weeks as the search can manage, even if that takes late games.
-- **Should a late game be added just to even the counts?** Taken as no. The search lowers the sum of
-  the squares of the teams' counts, so it prefers fewer late games as well as even ones. If one team
-  is forced to play late, the others aren't sent late to match it.
+- **Should a late game be added just to even the counts?** The spec asks for even counts, and not
+  for few late games. So yes, until a league's teams are within one of each other, and no further.
+  If a shared player forces one team to play late often, its whole league plays late more often.
 
 ## Rules that must always hold
 1. We play every other team in our league exactly once, and nobody else.

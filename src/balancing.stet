@@ -2,17 +2,8 @@
 // for the games that it displaced. It's kept if they all found one and the draw is no less fair.
 import random { Rng }
 import ./board { Board, Opening, Spot }
+import ./fairness { Goal, Score }
 import ./lowest { Lowest }
-
-// How hard a season is on a team. Each part is made of squares, so its sum over the teams falls as
-// the load is shared more evenly.
-data Burden {
-  counts: Int,   // From the team's number of byes, and its number of late games.
-  layoffs: Int,  // From the length of each run of byes.
-}
-
-// What a try may not make worse. The counts always matter more than the layoffs.
-type Goal = counts | counts_and_layoffs
 
 // A game that a try has lifted, and where it was.
 data Move { game: Int, from: Spot }
@@ -24,12 +15,11 @@ const pinned = 1 << 32
 pub fn balance(edit board: Board, patience: Int, edit rng: Rng) {
   if board.pairings.is_empty() { return }
 
-  // The counts get a search of their own, since guarding the layoffs would rule out useful moves.
   for goal in Goal.all { improve(edit board, goal, patience, edit rng) }
 }
 
 fn improve(edit board: Board, goal: Goal, patience: Int, edit rng: Rng) {
-  var burdens = List.filled_by(board.teams.size, team => burden_of(board, team))
+  var score = Score(board)
   var prices = List.filled(board.pairings.size, 1), moves = List<Move>(), stalled = 0
   while stalled < patience {
     stalled += 1
@@ -41,45 +31,15 @@ fn improve(edit board: Board, goal: Goal, patience: Int, edit rng: Rng) {
       continue
     }
 
-    changed = burdens_after(board, moves)
-    counts = changed.sum(((team, burden)) => burden.counts - burdens[team].counts)
-    layoffs = changed.sum(((team, burden)) => burden.layoffs - burdens[team].layoffs)
-    change = (counts, if goal is :counts { 0 } else { layoffs })
-    if change > (0, 0) {
+    before = score.unfairness(goal)
+    for move in moves { score.recount(board, move.game) }
+    after = score.unfairness(goal)
+    if after < before { stalled = 0 }
+    if after > before {
       undo(edit board, moves)
-      continue
+      for move in moves { score.recount(board, move.game) }
     }
-
-    for (team, burden) in changed { burdens[team] = burden }
-    if change < (0, 0) { stalled = 0 }
   }
-}
-
-fn burden_of(board: Board, team: Int) -> Burden {
-  var byes = 0, late = 0, run = 0, layoffs = 0
-  for games in board.team_games[team] {
-    if games.is_empty() {
-      byes += 1
-      run += 1
-      continue
-    }
-
-    late += games.count(game => board.starts[board.spot_of(game).start].is_late)
-    layoffs += run * run
-    run = 0
-  }
-
-  Burden { counts: byes * byes + late * late, layoffs: layoffs + run * run }
-}
-
-fn burdens_after(board: Board, moves: [Move]) -> List<(Int, Burden)> {
-  var teams = List<Int>()
-  for move in moves {
-    teams.push_unique(board.pairings[move.game].first)
-    teams.push_unique(board.pairings[move.game].second)
-  }
-
-  teams.map(team => (team, burden_of(board, team)))
 }
 
 // Sends a random game to a random slot. The games that it displaces move within the week that it

@@ -45,3 +45,12 @@ test "a team's byes are kept apart" {
     expect byes.size == 3 and not byes.any(week => byes.has(week + 1))
   }
 }
+
+test "when a shared player forces late games on one team, its league is evened up to match" {
+  var leagues = [
+    samples.league("Open", 6, sheets: 6, starts: 2, weeks: 5),
+    samples.league("Early", 4, sheets: 6, starts: 1, weeks: 3),
+  ]
+  samples.share_player(edit leagues, "Ann", 0)
+  expect late_counts(build(leagues, quick), 0).sorted() == [2, 2, 2, 2, 3, 3]
+}

@@ -28,7 +28,13 @@ pub data StartEntry {
 // A start whose games are on the ice at the same time as another's, if they're this much later.
 pub data Overlap { start: Int, weeks_later: Int }
 
-pub data LeagueEntry { starts: List<Int>, weeks: Int, can_grow: Bool, games_per_week: Int }
+pub data LeagueEntry {
+  teams: List<Int>,
+  starts: List<Int>,
+  weeks: Int,
+  can_grow: Bool,
+  games_per_week: Int,
+}
 
 pub type Board {
   pub readonly leagues: List<LeagueEntry> = [],
@@ -78,7 +84,14 @@ fn Board.add_league(edit self, league: League, weeks: Int) {
   }
 
   can_grow = league.weeks is none
-  @leagues.push(LeagueEntry { starts, weeks, can_grow, games_per_week: league.games_per_week })
+  teams = List.filled_by(league.teams.size, index => first_team + index)
+  @leagues.push(LeagueEntry {
+    teams,
+    starts,
+    weeks,
+    can_grow,
+    games_per_week: league.games_per_week,
+  })
 }
 
 pub fn Board.add_weeks(edit self, league: Int, count: Size) {

@@ -97,22 +97,29 @@ fn fits(booked: [Booking], next: Booking, games_per_week: Int) -> Bool {
   })
 }
 
-fn unfairness(leagues: [League], booked: [Booking]) -> Int {
-  leagues.sum(league => league.teams.sum(team => {
-    late = booked.count(game => game.is_late and game.teams.has(team.name))
-    var byes = 0
-    for week in 0..season(league) {
-      if not booked.any(game => game.week == week and game.teams.has(team.name)) { byes += 1 }
-    }
+// The gaps between a league's teams come first, and then the size of their counts. Each list has
+// one count for each team of a league.
+fn unfairness_of(counts: [List<Int>]) -> (Int, Int) {
+  gaps =
+    counts.sum(each => each.sum(a => each.sum(b => if a - b > 1 { (a - b - 1).pow(2) } else { 0 })))
+  (gaps, counts.sum(each => each.sum(count => count * count)))
+}
 
-    byes * byes + late * late
-  }))
+fn unfairness(leagues: [League], booked: [Booking]) -> (Int, Int) {
+  var counts = List<List<Int>>()
+  for league in leagues {
+    games = league.teams.map(team => booked.filter(game => game.teams.has(team.name)))
+    counts.push(games.map(theirs => theirs.count(game => game.is_late)))
+    counts.push(games.map(theirs => season(league) - Set.of(theirs.map(game => game.week)).size))
+  }
+
+  unfairness_of(counts)
 }
 
 // Returns the lowest unfairness of any way to finish the draw, or none if there's no way.
-fn fairest(leagues: [League], choices: [Choice], edit booked: List<Booking>) -> Int? {
+fn fairest(leagues: [League], choices: [Choice], edit booked: List<Booking>) -> (Int, Int)? {
   choice = choices.first() else return unfairness(leagues, booked)
-  var scores = List<Int>()
+  var scores = List<(Int, Int)>()
   for next in choice.bookings {
     if not fits(booked, next, choice.games_per_week) { continue }
     booked.push(next)
@@ -123,18 +130,17 @@ fn fairest(leagues: [League], choices: [Choice], edit booked: List<Booking>) -> 
   scores.min()
 }
 
-fn reported_unfairness(built: Draw) -> Int {
-  var total = 0
+fn reported_unfairness(built: Draw) -> (Int, Int) {
+  var counts = List<List<Int>>()
   for index, league in built.leagues {
-    for team in 0..league.teams.size {
-      total += built.bye_weeks(index, team).size.pow(2) + built.late_games(index, team).pow(2)
-    }
+    counts.push(List.filled_by(league.teams.size, team => built.late_games(index, team)))
+    counts.push(List.filled_by(league.teams.size, team => built.bye_weeks(index, team).size))
   }
 
-  total
+  unfairness_of(counts)
 }
 
-fn library_result(leagues: [League]) -> Int? {
+fn library_result(leagues: [League]) -> (Int, Int)? {
   reported_unfairness(build(leagues, Options { effort: 1 }) catch _ { return none })
 }
 

@@ -1,0 +1,77 @@
+// Measures how unfair a full board is, and keeps that up to date as its games move.
+import ./board { Board }
+
+// `layoffs` is the sum of the squares of the lengths of the team's runs of byes.
+data Load { byes: Int = 0, late: Int = 0, layoffs: Int = 0 }
+
+pub type Score {
+  loads: List<Load>,
+  gaps: Int = 0,  // Grows when two teams of a league are more than one apart in byes or late games.
+  squares: Int = 0,  // Of each team's counts, so it falls as they get smaller or more even.
+  layoffs: Int = 0,
+}
+
+// The search takes these in order, since guarding a later one would rule out moves that an earlier
+// one needs. So late games are first made few, and are then added only where that closes a gap.
+pub type Goal = low_counts | even_counts | short_layoffs
+
+pub fn Score.new(board: Board) -> Score {
+  var score = Score { loads: List.filled(board.teams.size, Load {}) }
+  for team in 0..board.teams.size { score.recount_team(board, team) }
+  score
+}
+
+// Lower is better, and an earlier part outweighs any later one.
+pub fn Score.unfairness(self, goal: Goal) -> (Int, Int, Int) {
+  match goal {
+    :low_counts => (0, @squares, 0)
+    :even_counts => (@gaps, @squares, 0)
+    :short_layoffs => (@gaps, @squares, @layoffs)
+  }
+}
+
+// Call this for each game that has moved.
+pub fn Score.recount(edit self, board: Board, game: Int) {
+  @recount_team(board, board.pairings[game].first)
+  @recount_team(board, board.pairings[game].second)
+}
+
+fn Score.recount_team(edit self, board: Board, team: Int) {
+  before = @loads[team]
+  after = load_of(board, team)
+  @loads[team] = after
+  @layoffs += after.layoffs - before.layoffs
+  if after.byes == before.byes and after.late == before.late { return }
+
+  @squares += after.squares() - before.squares()
+  for other in board.leagues[board.teams[team].league].teams {
+    if other != team {
+      @gaps += after.gap_to(@loads[other]) - before.gap_to(@loads[other])
+    }
+  }
+}
+
+fn Load.squares(self) -> Int { @byes * @byes + @late * @late }
+
+// Counts that differ by one are taken as even, because a total seldom divides exactly.
+fn Load.gap_to(self, other: Load) -> Int {
+  [@byes - other.byes, @late - other.late].sum(difference => max(difference.abs() - 1, 0).pow(2))
+}
+
+fn load_of(board: Board, team: Int) -> Load {
+  var load = Load {}, run = 0
+  for games in board.team_games[team] {
+    if games.is_empty() {
+      load.byes += 1
+      run += 1
+      continue
+    }
+
+    load.late += games.count(game => board.starts[board.spot_of(game).start].is_late)
+    load.layoffs += run * run
+    run = 0
+  }
+
+  load.layoffs += run * run
+  load
+}
