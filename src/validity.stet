@@ -19,12 +19,16 @@ pub spec fn is_offered(leagues: [League], game: Game) -> Bool {
     and (if league.weeks is some(weeks) { game.week < weeks })
 }
 
+pub spec fn involves(game: Game, league: Int, team: Int) -> Bool {
+  game.league == league and (game.first == team or game.second == team)
+}
+
 pub spec fn meetings(games: [Game], league: Int, first: Int, second: Int) -> Int {
   games.count(game => game.league == league and game.first == first and game.second == second)
 }
 
 pub spec fn games_in_week(games: [Game], league: Int, team: Int, week: Int) -> Int {
-  games.count(game => game.week == week and game.has_team(league, team))
+  games.count(game => game.week == week and involves(game, league, team))
 }
 
 // Says whether the game is being played in that minute, counted from the season's first Monday.
@@ -51,8 +55,8 @@ pub spec fn can_both_be_played(leagues: [League], a: Game, b: Game) -> Bool {
   every minute: Int {
     if is_on_ice(leagues, a, minute) and is_on_ice(leagues, b, minute) {
       a.sheet != b.sheet
-        and not b.has_team(a.league, a.first)
-        and not b.has_team(a.league, a.second)
+        and not involves(b, a.league, a.first)
+        and not involves(b, a.league, a.second)
         and every key: Text {
           not (plays_in(leagues, a, key) and plays_in(leagues, b, key))
         }
