@@ -101,6 +101,8 @@ fn parse_team(line: Line, earlier: [Team]) -> Team {
     fail line.mistake("a team's or a player's name can't contain `:`")
   }
 
+  // A comment at the end of a roster would otherwise turn its last player into someone else.
+  if names.has('#') { fail line.mistake("a comment needs a line of its own") }
   Team { name, players: parse_names(line, names).map(player => Player(player)) }
 }
 
@@ -170,9 +172,6 @@ fn parse_names(line: Line, text: Str) -> List<Text> {
 fn parse_name(line: Line, text: Str) -> Text {
   name = unicode.trim(text)
   if name.is_empty() { fail line.mistake("a name is missing") }
-
-  // A comment at the end of a roster would otherwise turn its last player into someone else.
-  if name.contains(" # ") { fail line.mistake("a comment needs a line of its own") }
   name
 }
 

@@ -65,6 +65,7 @@ test "nothing may be given twice" {
 test "a roster that could hide a shared player is refused" {
   expect mistake_after_sample("team: Hacks Ann, Bo") == "12: expected `:` after the team's name"
   expect mistake_after_sample("team: Hacks: Bo # skip") == "12: a comment needs a line of its own"
+  expect mistake_after_sample("team: Hacks: Bo#skip") == "12: a comment needs a line of its own"
   expect mistake_after_sample("team: Hacks: II: Bo").ends_with("can't contain `:`")
   expect mistake_after_sample("team: Hacks: Ann,, Bo") == "12: a name is missing"
 }
