@@ -19,3 +19,20 @@
    the search can manage.
 6. If there's no draw, I'm told what got in the way. I'm never given part of a draw, or told that
    one is impossible when it isn't.
+
+## Other rules
+- A week runs from Monday to Sunday, and every league starts in week 1. There are no dates, so
+  holidays and clock changes are the organizer's to allow for.
+- A game may start in the minute that another ends, on the same sheet or with the same player. One
+  that runs past midnight, even on Sunday, holds its sheet and its players until it ends.
+- Byes are counted for a team, over its own league's season. A season with no `weeks` ends with its
+  last game.
+- Leagues with `weeks` come first for the ice. Leagues without it that compete for ice or players are
+  lengthened together, and don't take turns.
+- Counts are evened within each league. After that, the search prefers fewer late games and byes,
+  shared across leagues, and last of all it avoids long runs of byes.
+- A league with fewer than two teams has no games, and isn't an error.
+- The file may not repeat a sheet, a league, or a league's team, start or setting, or list a player
+  twice on one team. A player's name can't contain `,`, `:` or `#`.
+- When the search gives up, the command explains three leftover games of each league and counts the
+  rest. The library returns them all.
