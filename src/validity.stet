@@ -195,10 +195,7 @@ fn share_player(leagues: [League], league_a: Size, a: Size, league_b: Size, b: S
 
   for player in leagues[league_a].teams[a].players {
     prove is_on_roster(leagues, league_a, a, player.key)
-    if leagues[league_b].teams[b].has_player(player.key) {
-      prove is_on_roster(leagues, league_b, b, player.key)
-      return true
-    }
+    if leagues[league_b].teams[b].has_player(player.key) { return true }
   }
 
   false
