@@ -52,6 +52,7 @@ Case and spacing don't matter in names. The same name is the same person in ever
 `scheduler.build(leagues)` takes the `League` values of src/club.stet, and returns a `Draw` or fails
 with a `NoDraw` that holds the reasons as data. A Draw has `games`, `weeks`, `bye_weeks` and
 `late_games`. Its weeks count from 0, and its teams and starts are positions in their league's lists.
+Asking about a league or a team that isn't there is a panic.
 `Draw.of(leagues, games)` checks a draw that was edited by hand. `club_file.parse` reads the file,
 and `report` writes the text. examples/library.stet is a whole program that uses it.
 

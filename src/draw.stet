@@ -33,7 +33,7 @@ pub fn Draw.weeks(self, league: Size) -> Int {
 
 // Returns the weeks of its league's season in which a team has no game, in order.
 pub fn Draw.bye_weeks(self, league: Size, team: Size) -> List<Int> {
-  require league < @leagues.size
+  require league < @leagues.size, team < @leagues[league].teams.size
   claim every week: Int {
     result.has(week)
       == (0 <= week < @weeks(league) and validity.games_in_week(@games, league, team, week) == 0)
@@ -50,7 +50,7 @@ pub fn Draw.bye_weeks(self, league: Size, team: Size) -> List<Int> {
 }
 
 pub fn Draw.late_games(self, league: Size, team: Size) -> Int {
-  require league < @leagues.size
+  require league < @leagues.size, team < @leagues[league].teams.size
   claim result == @games.count(game => {
     game.league == league
       and (game.first == team or game.second == team)

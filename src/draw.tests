@@ -1,3 +1,5 @@
+import sim
+import tasks
 import ./club_file
 
 const sample = """
@@ -33,4 +35,12 @@ test "the empty weeks at the end of a given season are byes" {
 
 test "part of a draw isn't a draw" {
   expect Draw.of(club_file.parse(sample), games()[1..]) is none
+}
+
+test "there are no counts for a team or a league that the draw doesn't have" {
+  sim.allow_panics(2)
+  draw = Draw.of(club_file.parse(sample), games()) else panic("the games are valid")
+  (league, team) = each((0, 3), (1, 0))
+  expect tasks.isolated(() => draw.bye_weeks(league, team)) fails tasks.StopReport { .. }
+  expect tasks.isolated(() => draw.late_games(league, team)) fails tasks.StopReport { .. }
 }
