@@ -45,7 +45,8 @@ one league of 100 teams about a minute.
 | `weeks` | Optional, up to 1000. Without it, the season is as short as the search can make it. |
 | `games per week` | Optional, up to 1000. The most that a team may play in a week, which is 1 by default. |
 
-Case and spacing don't matter in names. The same name is the same person in every league.
+Case and spacing don't matter in names. The same name is the same person, or the same sheet, in every
+league.
 
 ## The library
 

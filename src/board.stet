@@ -1,7 +1,7 @@
 // The search's working copy of a draw. Games may be missing from it, but those that are on it never
 // clash. Teams, starts and sheets are numbered across all leagues, so that lookups are quick.
 import random { Rng }
-import ./club { League, Team, minutes_per_week }
+import ./club { League, Sheet, Team, minutes_per_week }
 import ./lowest
 import ./validity { Game }
 
@@ -44,7 +44,7 @@ pub type Board {
   pub readonly spots: List<Spot?> = [],                 // One for each game.
   pub readonly team_games: List<List<List<Int>>> = [],  // By team, and then by week.
   start_games: List<List<List<Int>>> = [],              // By start, and then by week.
-  sheet_names: List<Text> = [],
+  sheets: List<Sheet> = [],
   is_linked: List<List<Bool>> = [],  // Two teams are linked if they can't play at the same time.
 }
 
@@ -77,7 +77,7 @@ fn Board.add_league(edit self, league: League, weeks: Int) {
     if start.sheets.is_empty() { continue }
     begins = start.minute_of_week()
     ends = begins + league.game_minutes
-    sheets = start.sheets.map(name => @sheet_number(name))
+    sheets = start.sheets.map(sheet => @sheet_number(sheet))
     starts.push(@starts.size)
     @starts.push(StartEntry { index, begins, ends, is_late: start.is_late, sheets })
     @start_games.push(List.filled(weeks, List<Int>()))
@@ -108,10 +108,10 @@ pub fn Board.all_games(self) -> List<Int> { List.filled_by(@pairings.size, game 
 
 pub fn Board.league_of(self, game: Int) -> read LeagueEntry { @leagues[@pairings[game].league] }
 
-fn Board.sheet_number(edit self, name: Str) -> Int {
-  if @sheet_names.find_where(known => known == name) is some(number) { return number }
-  @sheet_names.push(name)
-  @sheet_names.size - 1
+fn Board.sheet_number(edit self, sheet: Sheet) -> Int {
+  if @sheets.find_where(known => known.key == sheet.key) is some(number) { return number }
+  @sheets.push(sheet)
+  @sheets.size - 1
 }
 
 // A game is at most a day long, so it can only reach into the next week.
@@ -203,7 +203,7 @@ pub fn Board.opening(
     }
   }
 
-  var sheet_prices = List.filled(@sheet_names.size, 0)
+  var sheet_prices = List.filled(@sheets.size, 0)
   @each_overlapping(week, start, other => {
     if not evicted.has(other) { sheet_prices[@spot_of(other).sheet] += prices[other] }
   })
@@ -231,7 +231,7 @@ pub fn Board.games(self) -> List<Game> {
       second: @teams[pairing.second].index,
       week: u32(spot.week),
       start: @starts[spot.start].index,
-      sheet: @sheet_names[spot.sheet],
+      sheet: @sheets[spot.sheet],
     })
   }
 

@@ -53,5 +53,6 @@ test "a game takes a free sheet, or else evicts the game on it, even in the next
 test "placed games are given in their own league's terms" {
   var board = sample_board()
   board.place(3, Spot { week: 1, start: 3, sheet: 0 })
-  expect board.games() == [Game { league: 1, first: 0, second: 1, week: 1, start: 1, sheet: "A" }]
+  expect board.games()
+    == [Game { league: 1, first: 0, second: 1, week: 1, start: 1, sheet: Sheet("A") }]
 }

@@ -20,9 +20,13 @@ pub table Day | title: Str {
   sunday      | "Sunday"
 }
 
-// A time at which a league may start games each week, and the sheets that it may use then. Sheets
-// with the same name are the same ice, in any league.
-pub data Start { day: Day, minute: MinuteOfDay, sheets: List<Text>, is_late: Bool = false }
+// Sheets with the same key are the same ice, in any league.
+pub type Sheet { pub readonly name: Text, pub readonly key: Text }
+
+pub fn Sheet.new(name: Str) -> Sheet { Sheet { name, key: name_key(name) } }
+
+// A time at which a league may start games each week, and the sheets that it may use then.
+pub data Start { day: Day, minute: MinuteOfDay, sheets: List<Sheet>, is_late: Bool = false }
 
 pub fn Start.minute_of_week(self) -> Int { Int(@day) * minutes_per_day + @minute }
 
@@ -31,7 +35,7 @@ pub type Player { pub readonly name: Text, pub readonly key: Text }
 
 pub fn Player.new(name: Str) -> Player { Player { name, key: name_key(name) } }
 
-// Ignores case and spacing, so that a slip in typing doesn't split one person into two.
+// Ignores case and spacing, so that a slip in typing doesn't split a person or a sheet in two.
 pub fn name_key(name: Str) -> Text {
   var spaced = ""
   for char in name.chars {

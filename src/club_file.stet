@@ -1,7 +1,7 @@
 // Reads leagues from the organizer's file. README.md describes its format.
 import unicode
-import ./club { Day, GameMinutes, GamesPerWeek, League, MinuteOfDay, Player, SeasonWeeks, Start }
-import ./club { Team, name_key }
+import ./club { Day, GameMinutes, GamesPerWeek, League, MinuteOfDay, Player, SeasonWeeks, Sheet }
+import ./club { Start, Team, name_key }
 
 // `line` counts from 1. It's none for a mistake in the file as a whole.
 pub data Mistake { line: Int?, message: Text }
@@ -51,7 +51,7 @@ fn split_lines(text: Str) -> List<Line> {
   lines
 }
 
-fn parse_sheets(lines: [Line]) -> List<Text> {
+fn parse_sheets(lines: [Line]) -> List<Sheet> {
   line = lines.first() else fail Mistake { line: none, message: "it has to begin with `sheets`" }
   if line.key != "sheets" {
     fail line.mistake("expected `sheets`, as in `sheets: A, B, C`")
@@ -61,10 +61,10 @@ fn parse_sheets(lines: [Line]) -> List<Text> {
     fail extra.mistake("expected `league`, as in `league: Open`")
   }
 
-  parse_names(line, line.value)
+  parse_names(line, line.value).map(name => Sheet(name))
 }
 
-fn parse_league(heading: Line, lines: [Line], sheets: [Text]) -> League {
+fn parse_league(heading: Line, lines: [Line], sheets: [Sheet]) -> League {
   name = parse_name(heading, heading.value)
   var teams = List<Team>(), starts = List<Start>(), settings = Set<Text>()
   var length: GameMinutes? = none, weeks: SeasonWeeks? = none, games_per_week: GamesPerWeek = 1
@@ -107,7 +107,7 @@ fn parse_team(line: Line, earlier: [Team]) -> Team {
 }
 
 // Reads "Tue 20:45 late on A, B". Without `on`, the start has all of the club's sheets.
-fn parse_start(line: Line, club_sheets: [Text], earlier: [Start]) -> Start {
+fn parse_start(line: Line, club_sheets: [Sheet], earlier: [Start]) -> Start {
   usage = line.mistake("expected a start such as `Tue 18:30` or `Tue 20:45 late on A, B`")
   words = line.value.words().list()
   [day_word, time_word, ..] = words else fail usage
@@ -122,9 +122,9 @@ fn parse_start(line: Line, club_sheets: [Text], earlier: [Start]) -> Start {
   if rest.is_empty() { return Start { day, minute, sheets: club_sheets, is_late } }
   if not is_same_name(rest[0], "on") { fail usage }
 
-  var sheets = List<Text>()
+  var sheets = List<Sheet>()
   for name in parse_names(line, rest[1..].join(" ")) {
-    sheet = club_sheets.first_where(known => is_same_name(known, name))
+    sheet = club_sheets.first_where(known => known.key == name_key(name))
       else fail line.mistake("the club has no sheet named {name}")
     sheets.push(sheet)
   }

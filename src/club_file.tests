@@ -13,6 +13,7 @@ const sample = """
   """
 
 test "every part of the format is read" {
+  (a, b, far_wall) = (Sheet("A"), Sheet("B"), Sheet("Far Wall"))
   expect parse(sample) == [
     League {
       name: "Open",
@@ -21,8 +22,8 @@ test "every part of the format is read" {
         Team { name: "Brooms" },
       ],
       starts: [
-        Start { day: :tuesday, minute: 18 * 60 + 30, sheets: ["A", "B", "Far Wall"] },
-        Start { day: :thursday, minute: 9 * 60 + 5, sheets: ["Far Wall", "A"], is_late: true },
+        Start { day: :tuesday, minute: 18 * 60 + 30, sheets: [a, b, far_wall] },
+        Start { day: :thursday, minute: 9 * 60 + 5, sheets: [far_wall, a], is_late: true },
       ],
       game_minutes: 135,
       weeks: 9,

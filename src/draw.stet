@@ -71,7 +71,9 @@ pub proof fn nobody_is_due_in_two_games(draw: Draw, key: Text, minute: Int, i: S
 }
 
 pub proof fn a_sheet_holds_one_game(draw: Draw, minute: Int, i: Size, j: Size) {
-  require i < draw.games.size, j < draw.games.size, draw.games[i].sheet == draw.games[j].sheet
+  require i < draw.games.size,
+    j < draw.games.size,
+    draw.games[i].sheet.key == draw.games[j].sheet.key
   require validity.is_on_ice(draw.leagues, draw.games[i], minute)
   require validity.is_on_ice(draw.leagues, draw.games[j], minute)
   claim i == j

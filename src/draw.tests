@@ -1,5 +1,6 @@
 import sim
 import tasks
+import ./club { Sheet }
 import ./club_file
 
 const sample = """
@@ -15,9 +16,9 @@ const sample = """
 
 fn games() -> List<Game> {
   [
-    Game { league: 0, first: 0, second: 1, week: 0, start: 1, sheet: "A" },
-    Game { league: 0, first: 1, second: 2, week: 3, start: 0, sheet: "A" },
-    Game { league: 0, first: 0, second: 2, week: 1, start: 1, sheet: "A" },
+    Game { league: 0, first: 0, second: 1, week: 0, start: 1, sheet: Sheet("A") },
+    Game { league: 0, first: 1, second: 2, week: 3, start: 0, sheet: Sheet("A") },
+    Game { league: 0, first: 0, second: 2, week: 1, start: 1, sheet: Sheet("A") },
   ]
 }
 

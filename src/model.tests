@@ -1,7 +1,7 @@
 // Compares the library with a model that tries every possible draw of a tiny club. The model
 // follows SPEC.md and NOTES.md, and calls none of the library's logic.
 import random { Rng }
-import ./club { Day, League, Player, Start, Team }
+import ./club { Day, League, Player, Sheet, Start, Team }
 import ./draw { Draw }
 import ./scheduler { Options, build }
 
@@ -28,7 +28,7 @@ fn random_league(name: Str, team_count: Size, edit rng: Rng) -> League {
   starts = rng.sample(times, rng.between(1, 2)).map(((day, hour)) => Start {
     day,
     minute: hour * 60,
-    sheets: rng.sample<Text>(["A", "B"], rng.between(1, 2)),
+    sheets: rng.sample<Text>(["A", "B"], rng.between(1, 2)).map(sheet => Sheet(sheet)),
     is_late: rng.chance(0.5),
   })
 
@@ -73,7 +73,9 @@ fn choices_of(leagues: [League]) -> List<Choice> {
         var bookings = List<Booking>()
         for week in 0..season(league) {
           for start in league.starts {
-            for sheet in start.sheets { bookings.push(booking(league, a, b, week, start, sheet)) }
+            for sheet in start.sheets {
+              bookings.push(booking(league, a, b, week, start, sheet.name))
+            }
           }
         }
 

@@ -71,7 +71,7 @@ fn games_that_fit(league: League) -> Int {
   var free_at = Map<Text, Int>(), games = 0
   for start in league.starts.sorted_by(each => each.minute_of_week()) {
     for sheet in start.sheets {
-      edit free = free_at.get_or_insert(sheet, 0)
+      edit free = free_at.get_or_insert(sheet.key, 0)
       if free > start.minute_of_week() { continue }
       free = start.minute_of_week() + league.game_minutes
       games += 1

@@ -35,7 +35,7 @@ fn games_table(built: Draw, index: Size) -> Text {
       "{Int(game.week) + 1}",
       start.day.title,
       if start.is_late { "{time} late" } else { time },
-      game.sheet,
+      game.sheet.name,
       "{league.teams[game.first].name} v {league.teams[game.second].name}",
     ])
   }
@@ -44,7 +44,8 @@ fn games_table(built: Draw, index: Size) -> Text {
 }
 
 fn sheet_position(league: League, game: Game) -> Int {
-  league.starts[game.start].sheets.find(game.sheet) else panic("a draw uses its starts' sheets")
+  league.starts[game.start].sheets.find_where(sheet => sheet.key == game.sheet.key)
+    else panic("a draw uses its starts' sheets")
 }
 
 fn counts_table(built: Draw, league: Size) -> Text {

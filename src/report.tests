@@ -1,3 +1,4 @@
+import ./club { Sheet }
 import ./club_file
 
 const sample = """
@@ -19,10 +20,10 @@ const sample = """
 
 test "a draw is shown with each team's counts, and the players who are shared" {
   built = Draw.of(club_file.parse(sample), [
-    Game { league: 0, first: 1, second: 2, week: 3, start: 0, sheet: "West" },
-    Game { league: 0, first: 0, second: 1, week: 0, start: 1, sheet: "East" },
-    Game { league: 1, first: 0, second: 1, week: 0, start: 0, sheet: "West" },
-    Game { league: 0, first: 0, second: 2, week: 1, start: 1, sheet: "West" },
+    Game { league: 0, first: 1, second: 2, week: 3, start: 0, sheet: Sheet("West") },
+    Game { league: 0, first: 0, second: 1, week: 0, start: 1, sheet: Sheet("East") },
+    Game { league: 1, first: 0, second: 1, week: 0, start: 0, sheet: Sheet("West") },
+    Game { league: 0, first: 0, second: 2, week: 1, start: 1, sheet: Sheet("West") },
   ]) else panic("the games are valid")
 
   expect describe(built) == """

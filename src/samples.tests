@@ -1,5 +1,5 @@
 // Leagues for several modules' tests.
-import ./club { League, Player, SeasonWeeks, Start, Team }
+import ./club { League, Player, SeasonWeeks, Sheet, Start, Team }
 
 // Its games take two hours and start on Monday, at 18:00, 20:00 and so on. The last start is late,
 // unless it's the only one.
@@ -10,7 +10,7 @@ pub fn league(name: Str, teams: Size, sheets: Size, starts: Size, weeks: SeasonW
     starts: List.filled_by(starts, start => Start {
       day: :monday,
       minute: (18 + 2 * start) * 60,
-      sheets: List.filled_by(sheets, sheet => "Sheet {sheet + 1}"),
+      sheets: List.filled_by(sheets, sheet => Sheet("Sheet {sheet + 1}")),
       is_late: start > 0 and start == starts - 1,
     }),
     game_minutes: 120,

@@ -1,3 +1,4 @@
+import ./club { Sheet }
 import ./leftovers { Block }
 import ./samples
 
@@ -57,6 +58,18 @@ test "leagues that need more ice than they have between them are told so" {
     expect game.blocks.has(Block { reason: :sheets_are_taken(["Mixed", "Open"]), slots: 3 })
     expect game.blocks.any(block => block.reason == :team_is_busy(game.first))
   }
+}
+
+test "two spellings of a sheet hold one game between them" {
+  var open = samples.league("Open", 4, sheets: 0, starts: 1, weeks: none)
+  open.starts[0].sheets = [Sheet("A"), Sheet("a")]
+  expect build([open], quick).weeks(0) == 6
+  expect build([League { ..open, weeks: 5 }], quick) fails :impossible(_)
+
+  var leagues = ["Open", "Mixed"].map(name => samples.league(name, 2, 0, 1, weeks: 1))
+  leagues[0].starts[0].sheets = [Sheet("Far Wall")]
+  leagues[1].starts[0].sheets = [Sheet("far  wall")]
+  expect leftovers_of(leagues).size == 1
 }
 
 test "a season with no length is as short as its teams and its ice allow" {

@@ -1,9 +1,9 @@
 // The rules of a valid draw, and the check that applies them. Nothing here depends on the search.
-import ./club { League, Team, minutes_per_week }
+import ./club { League, Sheet, Team, minutes_per_week }
 
 // `league` is a position in the list of leagues, and the teams and `start` are positions in that
 // league's lists. Weeks count from 0, and every league's season begins in the same week.
-pub data Game { league: Size, first: Size, second: Size, week: u32, start: Size, sheet: Text }
+pub data Game { league: Size, first: Size, second: Size, week: u32, start: Size, sheet: Sheet }
 
 pub fn Game.has_team(self, league: Int, team: Int) -> Bool {
   @league == league and (@first == team or @second == team)
@@ -15,7 +15,7 @@ pub spec fn is_offered(leagues: [League], game: Game) -> Bool {
   league = leagues.get(game.league) else return false
   start = league.starts.get(game.start) else return false
   game.first < game.second < league.teams.size
-    and start.sheets.has(game.sheet)
+    and (any sheet in start.sheets { sheet.key == game.sheet.key })
     and (if league.weeks is some(weeks) { game.week < weeks })
 }
 
@@ -54,7 +54,7 @@ pub spec fn plays_in(leagues: [League], game: Game, key: Text) -> Bool {
 pub spec fn can_both_be_played(leagues: [League], a: Game, b: Game) -> Bool {
   every minute: Int {
     if is_on_ice(leagues, a, minute) and is_on_ice(leagues, b, minute) {
-      a.sheet != b.sheet
+      a.sheet.key != b.sheet.key
         and not involves(b, a.league, a.first)
         and not involves(b, a.league, a.second)
         and every key: Text {
@@ -112,7 +112,8 @@ fn check_offered(leagues: [League], game: Game) -> Bool {
   league = leagues.get(game.league) else return false
   start = league.starts.get(game.start) else return false
   if league.weeks is some(weeks) and game.week >= weeks { return false }
-  game.first < game.second < league.teams.size and start.sheets.has(game.sheet)
+  game.first < game.second < league.teams.size
+    and start.sheets.any(sheet => sheet.key == game.sheet.key)
 }
 
 fn check_round_robin(leagues: [League], games: [Game]) -> Bool {
@@ -179,7 +180,7 @@ fn clash(leagues: [League], a: Game, b: Game) -> Bool {
   if later >= min(a.ends(leagues), b.ends(leagues)) { return false }
 
   prove is_on_ice(leagues, a, later) and is_on_ice(leagues, b, later)
-  a.sheet == b.sheet
+  a.sheet.key == b.sheet.key
     or b.has_team(a.league, a.first)
     or b.has_team(a.league, a.second)
     or share_player(leagues, a.league, a.first, b.league, b.first)

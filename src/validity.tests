@@ -23,16 +23,16 @@ const sample = """
 
 fn valid_games() -> List<Game> {
   [
-    Game { league: 0, first: 0, second: 1, week: 0, start: 0, sheet: "A" },
-    Game { league: 0, first: 0, second: 2, week: 1, start: 0, sheet: "A" },
-    Game { league: 0, first: 1, second: 2, week: 2, start: 1, sheet: "A" },
-    Game { league: 1, first: 0, second: 1, week: 9, start: 0, sheet: "B" },
+    Game { league: 0, first: 0, second: 1, week: 0, start: 0, sheet: Sheet("A") },
+    Game { league: 0, first: 0, second: 2, week: 1, start: 0, sheet: Sheet("A") },
+    Game { league: 0, first: 1, second: 2, week: 2, start: 1, sheet: Sheet("A") },
+    Game { league: 1, first: 0, second: 1, week: 9, start: 0, sheet: Sheet("B") },
   ]
 }
 
 fn passes_with(index: Int, week: u32, start: Size, sheet: Str, text: Str = sample) -> Bool {
   var games = valid_games()
-  games[index] = Game { ..games[index], week, start, sheet }
+  games[index] = Game { ..games[index], week, start, sheet: Sheet(sheet) }
   passes_check(club_file.parse(text), games)
 }
 
@@ -61,6 +61,11 @@ test "a game on Sunday night holds its sheet into the next week" {
   expect not passes_with(3, week: 3, start: 2, sheet: "A")
   expect passes_with(3, week: 3, start: 2, sheet: "B")
   expect passes_with(3, week: 3, start: 3, sheet: "A")
+}
+
+test "a sheet is the same ice however its name is cased or spaced" {
+  expect passes_with(3, week: 3, start: 3, sheet: " a")
+  expect not passes_with(3, week: 3, start: 2, sheet: " a")
 }
 
 test "a team plays twice in a week only if its league allows it, and never twice at once" {
