@@ -1,4 +1,5 @@
 // Reasons that no draw exists, which can be seen without a search.
+import ./capacity { WeeklyLimit, weekly_limit }
 import ./club { League }
 import ./validity { Game }
 
@@ -8,11 +9,6 @@ pub type Obstacle =
   | season_too_short(league: Text, Shortfall)
 
 pub data Shortfall { games: Int, weeks: Int, fewest_weeks: Int, limit: WeeklyLimit }
-
-// The most games that a league can play in a week, and what holds it to that.
-pub data WeeklyLimit { games: Int, cause: Cause }
-
-pub type Cause = ice | teams
 
 // Returns every such obstacle. If there's none, a draw may still be impossible.
 pub fn find(leagues: [League]) -> List<Obstacle> {
@@ -53,32 +49,6 @@ pub fn fewest_weeks(league: League) -> Int? {
   if league.game_count() == 0 { return 0 }
   limit = weekly_limit(league)
   if limit.games == 0 { none } else { league.game_count().ceil_div(limit.games) }
-}
-
-// This leaves out other leagues, and games that run into the next week, so it's never too low.
-pub fn weekly_limit(league: League) -> WeeklyLimit {
-  by_teams = league.teams.size * league.games_per_week / 2
-  by_ice = games_that_fit(league)
-  if by_ice < by_teams {
-    WeeklyLimit { games: by_ice, cause: :ice }
-  } else {
-    WeeklyLimit { games: by_teams, cause: :teams }
-  }
-}
-
-// A league's games are all as long, so a sheet holds the most if each starts as soon as it can.
-fn games_that_fit(league: League) -> Int {
-  var free_at = Map<Text, Int>(), games = 0
-  for start in league.starts.sorted_by(each => each.minute_of_week()) {
-    for sheet in start.sheets {
-      edit free = free_at.get_or_insert(sheet.key, 0)
-      if free > start.minute_of_week() { continue }
-      free = start.minute_of_week() + league.game_minutes
-      games += 1
-    }
-  }
-
-  games
 }
 
 // Opponents who share a player rule out every draw, so it's right to give up without a search.

@@ -2,6 +2,7 @@
 import random { Rng }
 import ./balancing
 import ./board { Board }
+import ./capacity
 import ./club { League }
 import ./draw { Draw }
 import ./leftovers { Leftover }
@@ -61,7 +62,7 @@ fn place_flexible_seasons(edit work: Board, leagues: [League], patience: Int, ed
     for index, league in leagues {
       count = left.count(game => work.pairings[game].league == index)
       if count > 0 {
-        work.add_weeks(index, max(1, count / obstacles.weekly_limit(league).games))
+        work.add_weeks(index, max(1, count / capacity.weekly_limit(league).games))
       }
     }
   }
