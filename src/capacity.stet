@@ -72,6 +72,7 @@ pub spec fn has_ice(league: League) -> Bool {
 
 // The limit is right for the cause that it gives.
 pub spec fn is_limit_of(league: League, limit: WeeklyLimit) -> Bool {
+  opaque
   match limit.cause {
     :teams => limit.games == league.teams.size * league.games_per_week / 2
     :ice => any bookings: List<Booking> {

@@ -1,6 +1,8 @@
 // Reasons that no draw exists, which can be seen without a search.
+part proofs/obstacles
+
 import ./capacity { WeeklyLimit, weekly_limit }
-import ./club { League }
+import ./club { League, Team }
 import ./validity { Game }
 
 pub type Obstacle =
@@ -12,6 +14,14 @@ pub data Shortfall { games: Int, weeks: Int, fewest_weeks: Int, limit: WeeklyLim
 
 // Returns every such obstacle. If there's none, a draw may still be impossible.
 pub fn find(leagues: [League]) -> List<Obstacle> {
+  claim every obstacle in result {
+    any league in leagues { is_true_of(league, obstacle) }
+  }
+
+  claim if result.is_empty() {
+    every league in leagues { is_playable(league) }
+  }
+
   var found = List<Obstacle>()
   for league in leagues {
     found.append(shared_by_opponents(league))
@@ -22,9 +32,13 @@ pub fn find(leagues: [League]) -> List<Obstacle> {
 }
 
 fn shared_by_opponents(league: League) -> List<Obstacle> {
+  claim every obstacle in result { is_true_of(league, obstacle) }
+  claim if result.is_empty() { has_separate_rosters(league) }
+
   var found = List<Obstacle>()
   for index, first in league.teams {
-    for second in league.teams[index + 1..] {
+    for later in index + 1..league.teams.size {
+      second = league.teams[later]
       for player in first.players {
         if not second.has_player(player.key) { continue }
         found.push(:opponents_share_player(league.name, first.name, second.name, player.name))
@@ -36,6 +50,12 @@ fn shared_by_opponents(league: League) -> List<Obstacle> {
 }
 
 fn lack_of_room(league: League) -> Obstacle? {
+  claim if result is some(obstacle) { is_true_of(league, obstacle) }
+  claim if result is none { league.teams.size < 2 or capacity.has_ice(league) }
+  claim if result is none and league.weeks is some(weeks) {
+    league.game_count() == 0 or league.game_count() <= weeks * weekly_limit(league).games
+  }
+
   needed = fewest_weeks(league) else return :no_ice(league.name)
   weeks = try league.weeks
   if weeks >= needed { return none }
@@ -51,21 +71,74 @@ pub fn fewest_weeks(league: League) -> Int? {
   if limit.games == 0 { none } else { league.game_count().ceil_div(limit.games) }
 }
 
-// Opponents who share a player rule out every draw, so it's right to give up without a search.
-pub proof fn shared_player_rules_out_a_draw(
+// Every name and number in the obstacle is right for this league.
+pub spec fn is_true_of(league: League, obstacle: Obstacle) -> Bool {
+  match obstacle {
+    :opponents_share_player(name, first, second, player) => name == league.name
+      and any b in 0..league.teams.size {
+        any a in 0..b {
+          league.teams[a].name == first
+            and league.teams[b].name == second
+            and is_on_both(league.teams[a], league.teams[b], player)
+        }
+      }
+    :no_ice(name) => name == league.name and league.teams.size >= 2 and not capacity.has_ice(league)
+    :season_too_short(name, shortfall) => name == league.name and falls_short(league, shortfall)
+  }
+}
+
+spec fn is_on_both(first: Team, second: Team, name: Text) -> Bool {
+  any player in first.players {
+    player.name == name and any other in second.players { other.key == player.key }
+  }
+}
+
+spec fn falls_short(league: League, shortfall: Shortfall) -> Bool {
+  limit = shortfall.limit
+  (league.weeks is some(weeks) and weeks == shortfall.weeks)
+    and shortfall.games == league.teams.size * (league.teams.size - 1) / 2
+    and capacity.is_limit_of(league, limit)
+    and limit.games > 0
+    and (shortfall.fewest_weeks - 1) * limit.games
+      < shortfall.games
+      <= shortfall.fewest_weeks * limit.games
+    and shortfall.weeks < shortfall.fewest_weeks
+}
+
+// Each of the league's games could be played, if it had a week to itself.
+pub spec fn is_playable(league: League) -> Bool {
+  has_separate_rosters(league) and (league.teams.size < 2 or capacity.has_ice(league))
+}
+
+spec fn has_separate_rosters(league: League) -> Bool {
+  every a in 0..league.teams.size {
+    every b in a + 1..league.teams.size {
+      every player in league.teams[a].players {
+        every other in league.teams[b].players { other.key != player.key }
+      }
+    }
+  }
+}
+
+// Any one obstacle rules out every draw, so it's right to give up without a search.
+pub proof fn an_obstacle_rules_out_a_draw(
   leagues: [League],
   games: [Game],
-  league: Size,
-  first: Size,
-  second: Size,
-  key: Text,
+  league: Int,
+  obstacle: Obstacle,
 ) {
-  require first < second
-  require validity.is_on_roster(leagues, league, first, key)
-  require validity.is_on_roster(leagues, league, second, key)
+  require 0 <= league < leagues.size, is_true_of(leagues[league], obstacle)
   claim not validity.is_valid(leagues, games)
 
-  prove if validity.is_valid(leagues, games) {
-    validity.meetings(games, league, first, second) == 1
+  if validity.is_valid(leagues, games) {
+    match obstacle {
+      :opponents_share_player(_, _, _, _) => a_draw_needs_separate_rosters(leagues, games, league)
+      :no_ice(_) => a_draw_needs_ice(leagues, games, league)
+      :season_too_short(_, shortfall) => {
+        a_draw_needs_weeks(leagues, games, league, shortfall.weeks, shortfall.limit)
+        prove shortfall.weeks * shortfall.limit.games
+          <= (shortfall.fewest_weeks - 1) * shortfall.limit.games
+      }
+    }
   }
 }

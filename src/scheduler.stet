@@ -8,6 +8,7 @@ import ./draw { Draw }
 import ./leftovers { Leftover }
 import ./obstacles { Obstacle }
 import ./placing
+import ./validity { Game }
 
 // How long the search goes on without progress. Twice the effort is about twice as long.
 pub type Effort = Int where 1 <= it <= 1_000_000
@@ -28,8 +29,29 @@ const balancing_tries_per_effort = 5_000
 pub fn build(leagues: [League], options: Options = Options {}) -> Draw fails NoDraw {
   claim if succeeds { result.leagues == leagues }
 
+  // A draw is never called impossible when there is one, and no reason that's given is false.
+  claim if fails :impossible(_) {
+    every games: List<Game> { not validity.is_valid(leagues, games) }
+  }
+
+  claim if fails :impossible(reasons) {
+    reasons.size > 0 and every reason in reasons {
+      any league in leagues { obstacles.is_true_of(league, reason) }
+    }
+  }
+
+  // A shared player or a lack of ice is never left for the search to give up on.
+  claim if leagues.any(league => not obstacles.is_playable(league)) { fails :impossible(_) }
+
   found = obstacles.find(leagues)
-  if not found.is_empty() { fail :impossible(found) }
+  if not found.is_empty() {
+    prove every games: List<Game> { not validity.is_valid(leagues, games) } by {
+      index = leagues.find_where(league => obstacles.is_true_of(league, found[0])) else 0
+      obstacles.an_obstacle_rules_out_a_draw(leagues, games, index, found[0])
+    }
+
+    fail :impossible(found)
+  }
 
   var work = Board(leagues, leagues.map(first_length)), rng = random.new(options.seed)
   patience = options.effort * placing_steps_per_effort
