@@ -1,63 +1,33 @@
 // Compares the library with a model that tries every possible draw of a tiny club. The model
 // follows SPEC.md and NOTES.md, and calls none of the library's logic.
-import random { Rng }
-import ./club { Day, League, Player, Sheet, Start, Team }
+import ./club { League, Sheet, Start, Team }
+import ./clubs
 import ./draw { Draw }
 import ./scheduler { Options, build }
 
-// `hours` lists each hour of the season that the game takes. Teams count as people too.
+// `minutes` has the first and last minutes of the season that the game takes. Teams count as people
+// too.
 data Booking {
   teams: List<Text>,
   people: List<Text>,
   week: Int,
-  hours: List<Int>,
+  minutes: (Int, Int),
   sheet: Text,
   is_late: Bool,
 }
 
-// Some of these overlap, some just touch, and the last runs into the next week.
-const times: List<(Day, Int)> = [(:monday, 0), (:monday, 1), (:monday, 2), (:sunday, 23)]
-
-fn random_league(name: Str, team_count: Size, edit rng: Rng) -> League {
-  var teams = List.filled_by(team_count, team => Team { name: "{name} {team}" })
-  for player in ["Ann", "Bo"] {
-    if rng.chance(0.7) { teams[rng.below(team_count)].players.push(Player(player)) }
-  }
-
-  if rng.chance(0.05) { teams[0].players.push(Player("Bo")) }
-  starts = rng.sample(times, rng.between(1, 2)).map(((day, hour)) => Start {
-    day,
-    minute: hour * 60,
-    sheets: rng.sample<Text>(["A", "B"], rng.between(1, 2)).map(sheet => Sheet(sheet)),
-    is_late: rng.chance(0.5),
-  })
-
-  League {
-    name,
-    teams,
-    starts,
-    game_minutes: 60 * rng.between(1, 2),
-    weeks: min(3, rng.between(1, 6)),
-    games_per_week: rng.between(1, 2),
-  }
-}
-
-fn random_club(seed: Int) -> List<League> {
-  var rng = random.new(seed)
-  if rng.chance(0.3) { return [random_league("Open", 4, edit rng)] }
-  [random_league("Open", 3, edit rng), random_league("Mixed", rng.between(2, 3), edit rng)]
-}
-
 fn season(league: League) -> Int { league.weeks else panic("these leagues have a length") }
 
-fn booking(league: League, a: Team, b: Team, week: Int, start: Start, sheet: Str) -> Booking {
-  hour = (week * 7 + Int(start.day)) * 24 + start.minute / 60
+fn roster(team: Team) -> List<Text> { team.players.map(player => player.name.lower_ascii()) }
+
+fn booking(league: League, a: Team, b: Team, week: Int, start: Start, sheet: Sheet) -> Booking {
+  first = ((week * 7 + Int(start.day)) * 24) * 60 + start.minute
   Booking {
     teams: [a.name, b.name],
-    people: (a.players + b.players).map(player => player.name) + [a.name, b.name],
+    people: roster(a) + roster(b) + [a.name, b.name],
     week,
-    hours: List.filled_by(league.game_minutes / 60, offset => hour + offset),
-    sheet,
+    minutes: (first, first + league.game_minutes - 1),
+    sheet: sheet.name.lower_ascii(),
     is_late: start.is_late,
   }
 }
@@ -73,13 +43,11 @@ fn choices_of(leagues: [League]) -> List<Choice> {
         var bookings = List<Booking>()
         for week in 0..season(league) {
           for start in league.starts {
-            for sheet in start.sheets {
-              bookings.push(booking(league, a, b, week, start, sheet.name))
-            }
+            for sheet in start.sheets { bookings.push(booking(league, a, b, week, start, sheet)) }
           }
         }
 
-        if a.players.any(player => b.players.has(player)) { bookings.clear() }
+        if roster(a).any(player => roster(b).has(player)) { bookings.clear() }
         choices.push(Choice { games_per_week: league.games_per_week, bookings })
       }
     }
@@ -88,9 +56,14 @@ fn choices_of(leagues: [League]) -> List<Choice> {
   choices
 }
 
+// Of two games that overlap, one is on the ice in the other's first minute.
+fn overlap(a: Booking, b: Booking) -> Bool {
+  a.minutes.0 <= b.minutes.0 <= a.minutes.1 or b.minutes.0 <= a.minutes.0 <= b.minutes.1
+}
+
 fn fits(booked: [Booking], next: Booking, games_per_week: Int) -> Bool {
   for other in booked {
-    if not other.hours.any(hour => next.hours.has(hour)) { continue }
+    if not overlap(other, next) { continue }
     if other.sheet == next.sheet or other.people.any(name => next.people.has(name)) { return false }
   }
 
@@ -148,9 +121,10 @@ fn library_result(leagues: [League]) -> (Int, Int)? {
 
 test "a tiny club gets a draw whenever it has one, and the fairest" {
   set_time_limit(120s)
+  is_on_the_hour = each(true, false)
   var with_a_draw = 0
   for seed in 0..150 {
-    leagues = random_club(seed)
+    leagues = if is_on_the_hour { clubs.on_the_hour(seed) } else { clubs.to_the_minute(seed) }
     var booked = List<Booking>()
     best = fairest(leagues, choices_of(leagues), edit booked)
     expect (seed, library_result(leagues)) == (seed, best)
@@ -161,8 +135,9 @@ test "a tiny club gets a draw whenever it has one, and the fairest" {
   expect 40 <= with_a_draw <= 110
 }
 
-test "a tiny club always gets a draw if its seasons may grow" (seed: u32) {
-  leagues = random_club(seed).map(league => League { ..league, weeks: none })
-  is_playable = choices_of(random_club(seed)).all(choice => not choice.bookings.is_empty())
+test "a tiny club always gets a draw if its seasons may grow" (seed: u32, is_on_the_hour: Bool) {
+  club = if is_on_the_hour { clubs.on_the_hour(seed) } else { clubs.to_the_minute(seed) }
+  leagues = club.map(league => League { ..league, weeks: none })
+  is_playable = choices_of(club).all(choice => not choice.bookings.is_empty())
   expect (library_result(leagues) is not none) == is_playable
 }

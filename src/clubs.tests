@@ -1,0 +1,65 @@
+// Draws tiny clubs at random, for the tests that compare the library with src/model.tests.
+import random { Rng }
+import ./club { Day, League, Player, Sheet, Start, Team }
+
+// Some of these overlap, some just touch, and the last runs into the next week.
+const times: List<(Day, Int)> = [(:monday, 0), (:monday, 1), (:monday, 2), (:sunday, 23)]
+
+pub fn random_league(name: Str, team_count: Size, edit rng: Rng) -> League {
+  var teams = List.filled_by(team_count, team => Team { name: "{name} {team}" })
+  for player in ["Ann", "Bo"] {
+    if rng.chance(0.7) { teams[rng.below(team_count)].players.push(Player(player)) }
+  }
+
+  if rng.chance(0.05) { teams[0].players.push(Player("Bo")) }
+  starts = rng.sample(times, rng.between(1, 2)).map(((day, hour)) => Start {
+    day,
+    minute: hour * 60,
+    sheets: rng.sample<Text>(["A", "B"], rng.between(1, 2)).map(sheet => Sheet(sheet)),
+    is_late: rng.chance(0.5),
+  })
+
+  League {
+    name,
+    teams,
+    starts,
+    game_minutes: 60 * rng.between(1, 2),
+    weeks: min(3, rng.between(1, 6)),
+    games_per_week: rng.between(1, 2),
+  }
+}
+
+// Its games start on the hour and last whole hours, so that many of them just touch.
+pub fn on_the_hour(seed: Int) -> List<League> {
+  var rng = random.new(seed)
+  if rng.chance(0.3) { return [random_league("Open", 4, edit rng)] }
+  [random_league("Open", 3, edit rng), random_league("Mixed", rng.between(2, 3), edit rng)]
+}
+
+// Moves times by a minute, so that games which touched now just overlap or just miss. It also adds
+// what else a caller may give: a game that lasts all day, a start with no sheet, another spelling.
+pub fn roughened(take leagues: List<League>, seed: Int) -> List<League> {
+  var rng = random.stream(seed, 1)
+  for edit league in leagues {
+    league.game_minutes += rng.between(-1, 1)
+    if rng.chance(0.05) { league.game_minutes = 24 * 60 }
+    for edit start in league.starts {
+      start.minute = max(0, start.minute + rng.between(-1, 1))
+      if rng.chance(0.05) { start.sheets.clear() }
+      if rng.chance(0.1) { start.sheets.push(Sheet("a")) }
+      if rng.chance(0.5) {
+        start.sheets = start.sheets.map(sheet => Sheet(sheet.name.lower_ascii()))
+      }
+    }
+
+    for edit team in league.teams {
+      if rng.chance(0.5) {
+        team.players = team.players.map(player => Player(player.name.upper_ascii()))
+      }
+    }
+  }
+
+  leagues
+}
+
+pub fn to_the_minute(seed: Int) -> List<League> { roughened(on_the_hour(seed), seed) }
