@@ -28,7 +28,8 @@
 - Byes are counted for a team, over its own league's season. A season with no `weeks` ends with its
   last game.
 - Leagues with `weeks` come first for the ice. Leagues without it that compete for ice or players are
-  lengthened together, and don't take turns.
+  lengthened together, and don't take turns. The longest of those seasons is as short as the search
+  can make it, even if another has to be longer for that.
 - Counts are evened within each league. After that, the search prefers fewer late games and byes,
   shared across leagues, and last of all it avoids long runs of byes.
 - A league with fewer than two teams has no games, and isn't an error.

@@ -94,14 +94,24 @@ fn Board.add_league(edit self, league: League, weeks: Int) {
   })
 }
 
-pub fn Board.add_weeks(edit self, league: Int, count: Size) {
+// Lifts any games that are in the weeks that it removes.
+pub fn Board.set_weeks(edit self, league: Int, weeks: Size) {
   require @leagues[league].can_grow
 
-  @leagues[league].weeks += count
-  for start in @leagues[league].starts { @start_games[start].grow_by(count, []) }
-  for team, entry in @teams {
-    if entry.league == league { @team_games[team].grow_by(count, []) }
+  for game in 0..@pairings.size {
+    if @pairings[game].league == league and @spots[game] is some(spot) and spot.week >= weeks {
+      @lift(game)
+    }
   }
+
+  @leagues[league].weeks = weeks
+  for start in @leagues[league].starts { resize(edit @start_games[start], weeks) }
+  for team in @leagues[league].teams { resize(edit @team_games[team], weeks) }
+}
+
+fn resize(edit games_by_week: List<List<Int>>, weeks: Size) {
+  games_by_week.truncate(weeks)
+  games_by_week.grow_to(weeks, [])
 }
 
 pub fn Board.all_games(self) -> List<Int> { List.filled_by(@pairings.size, game => game) }

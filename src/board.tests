@@ -56,3 +56,13 @@ test "placed games are given in their own league's terms" {
   expect board.games()
     == [Game { league: 1, first: 0, second: 1, week: 1, start: 1, sheet: Sheet("A") }]
 }
+
+test "a season that's cut short loses only the games in its last weeks" {
+  var board = sample_board()
+  for game in 0..3 { board.place(game, Spot { week: game, start: 1, sheet: 0 }) }
+  board.place(3, Spot { week: 1, start: 2, sheet: 0 })
+  board.set_weeks(0, 1)
+  board.set_weeks(0, 3)
+  expect board.spots.map(spot => spot is not none) == [true, false, false, true]
+  expect opening_for(board, 1, week: 2, start: 1).evicted == []
+}

@@ -141,3 +141,56 @@ test "a tiny club always gets a draw if its seasons may grow" (seed: u32, is_on_
   is_playable = choices_of(club).all(choice => not choice.bookings.is_empty())
   expect (library_result(leagues) is not none) == is_playable
 }
+
+// Says whether there's any way to finish the draw.
+fn can_finish(choices: [Choice], edit booked: List<Booking>) -> Bool {
+  choice = choices.first() else return true
+  for next in choice.bookings {
+    if not fits(booked, next, choice.games_per_week) { continue }
+    booked.push(next)
+    is_finished = can_finish(choices[1..], edit booked)
+    _ = booked.pop()
+    if is_finished { return true }
+  }
+
+  false
+}
+
+fn has_a_draw(leagues: [League]) -> Bool {
+  var booked = List<Booking>()
+  choices = choices_of(leagues)
+  choices.all(choice => not choice.bookings.is_empty()) and can_finish(choices, edit booked)
+}
+
+// Half of these clubs are on the hour. The first league has no `weeks`, and the last may have none.
+fn flexible_club(seed: Int, is_all_flexible: Bool) -> List<League> {
+  var leagues = if seed % 2 == 0 { clubs.on_the_hour(seed) } else { clubs.to_the_minute(seed) }
+  leagues[0].weeks = none
+  if is_all_flexible { leagues[leagues.size - 1].weeks = none }
+  leagues
+}
+
+test "no draw ends its seasons without a length sooner than the one that's found" {
+  set_time_limit(120s)
+  is_all_flexible = each(false, true)
+  var beyond_the_teams_need = 0
+  for seed in 0..200 {
+    leagues = flexible_club(seed, is_all_flexible)
+    built = build(leagues, Options { effort: 1 }) catch _ {
+      // A season that may grow can wait for the others to end, so some league has no draw by
+      // itself.
+      alone = leagues.map(league => League { ..league, weeks: league.weeks else 12 })
+      expect (seed, alone.all(league => has_a_draw([league]))) == (seed, false)
+      continue
+    }
+
+    longest = max(built.weeks(0), if is_all_flexible { built.weeks(leagues.size - 1) } else { 0 })
+    if longest == 1 { continue }
+    shorter = leagues.map(league => League { ..league, weeks: league.weeks else (longest - 1) })
+    expect (seed, has_a_draw(shorter)) == (seed, false)
+    if longest > 3 { beyond_the_teams_need += 1 }
+  }
+
+  // Three weeks are enough for the teams, so it's the ice or a shared player that lengthens these.
+  expect beyond_the_teams_need >= 20
+}

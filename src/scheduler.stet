@@ -8,6 +8,7 @@ import ./draw { Draw }
 import ./leftovers { Leftover }
 import ./obstacles { Obstacle }
 import ./placing
+import ./seasons
 import ./validity { Game }
 
 // How long the search goes on without progress. Twice the effort is about twice as long.
@@ -24,6 +25,7 @@ pub type NoDraw =
   | not_found(List<Leftover>)  // These games had no place in the fullest draw that was tried.
 
 const placing_steps_per_effort = 10_000
+const shortening_steps_per_effort = 1_000  // Its last try usually fails, and so takes all of these.
 const balancing_tries_per_effort = 5_000
 
 pub fn build(leagues: [League], options: Options = Options {}) -> Draw fails NoDraw {
@@ -57,6 +59,8 @@ pub fn build(leagues: [League], options: Options = Options {}) -> Draw fails NoD
   patience = options.effort * placing_steps_per_effort
   place_fixed_seasons(edit work, leagues, patience, edit rng)
   place_flexible_seasons(edit work, leagues, patience, edit rng)
+  fewest_weeks = leagues.filter(league => league.weeks is none).map(first_length).max() else 0
+  seasons.shorten(edit work, fewest_weeks, options.effort * shortening_steps_per_effort, edit rng)
   balancing.balance(edit work, options.effort * balancing_tries_per_effort, edit rng)
 
   in_order = work.games().sorted_by(game => game.begins(leagues))
@@ -84,7 +88,8 @@ fn place_flexible_seasons(edit work: Board, leagues: [League], patience: Int, ed
     for index, league in leagues {
       count = left.count(game => work.pairings[game].league == index)
       if count > 0 {
-        work.add_weeks(index, max(1, count / capacity.weekly_limit(league).games))
+        added = max(1, count / capacity.weekly_limit(league).games)
+        work.set_weeks(index, work.leagues[index].weeks + added)
       }
     }
   }

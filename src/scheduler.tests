@@ -92,3 +92,18 @@ test "a season with no length makes way for one that has a length" {
   built = build(leagues, quick)
   expect (built.weeks(0), built.weeks(1)) == (10, 5)
 }
+
+test "seasons with no length that fill their ice between them don't take a week too many" {
+  seed = each(1..=6)
+  leagues = ["Open", "Mixed", "Night"].map(name => samples.league(name, 4, 3, 1, weeks: none))
+  built = build(leagues, Options { ..quick, seed })
+  expect [0, 1, 2].map(league => built.weeks(league)).max() == 6
+}
+
+test "a season isn't lengthened for leagues that it doesn't compete with" {
+  seed = each(1..=6)
+  var leagues =
+    ["Open", "Mixed", "Night", "Friday"].map(name => samples.league(name, 4, 3, 1, weeks: none))
+  leagues[3].starts[0].day = :friday
+  expect build(leagues, Options { ..quick, seed }).weeks(3) == 3
+}
