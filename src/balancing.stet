@@ -49,7 +49,7 @@ fn try_moves(edit board: Board, edit moves: List<Move>, edit prices: [Int], edit
   from = board.spot_of(game)
   week = if rng.chance(0.5) { from.week } else { rng.below(board.league_of(game).weeks) }
   start = rng.choice(board.league_of(game).starts) else panic("a placed game has a start")
-  weeks: List<Int> = if week == from.week { [week] } else { [from.week, week] }
+  var weeks: List<Int> = if week == from.week { [week] } else { [from.week, week] }
   moves.push(Move { game, from })
   board.lift(game)
 
@@ -57,6 +57,9 @@ fn try_moves(edit board: Board, edit moves: List<Move>, edit prices: [Int], edit
   loop {
     for other in opening.evicted {
       moves.push(Move { game: other, from: board.spot_of(other) })
+
+      // A game that runs past Sunday midnight displaces games of another week, which joins in.
+      weeks.push_unique(board.spot_of(other).week)
       board.lift(other)
     }
 

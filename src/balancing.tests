@@ -1,3 +1,4 @@
+import ./club_file
 import ./draw { Draw }
 import ./samples
 import ./scheduler { Options, build }
@@ -53,4 +54,38 @@ test "when a shared player forces late games on one team, its league is evened u
   ]
   samples.share_player(edit leagues, "Ann", 0)
   expect late_counts(build(leagues, quick), 0).sorted() == [2, 2, 2, 2, 3, 3]
+}
+
+test "byes and late games are within one of each other in a season with no length" {
+  (teams, games_per_week) = (each(5..=10), each(1, 2))
+  var league = samples.league("Open", teams, sheets: 2, starts: 2, weeks: none)
+  league.games_per_week = games_per_week
+  built = build([league], quick)
+  expect built.weeks(0) == league.game_count().ceil_div(min(4, teams * games_per_week / 2))
+  expect is_even(late_counts(built, 0))
+  expect is_even(List.filled_by(teams, team => built.bye_weeks(0, team).size))
+}
+
+test "a late game is avoided even if that moves games on both sides of Sunday midnight" {
+  leagues = club_file.parse("""
+    sheets: A, B
+    league: Open
+      game length: 1:59
+      games per week: 2
+      start: Mon 0:01 late on B
+      start: Mon 1:00
+      team: Rocks: Bo
+      team: Brooms
+      team: Hacks
+    league: Night
+      game length: 2:01
+      weeks: 3
+      games per week: 2
+      start: Mon 2:00 late
+      start: Sun 23:00
+      team: Bats
+      team: Owls: Bo
+      team: Moths
+    """)
+  expect late_counts(build(leagues, Options { ..quick, seed: each(1..=20) }), 1) == [0, 0, 0]
 }

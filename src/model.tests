@@ -194,3 +194,21 @@ test "no draw ends its seasons without a length sooner than the one that's found
   // Three weeks are enough for the teams, so it's the ice or a shared player that lengthens these.
   expect beyond_the_teams_need >= 20
 }
+
+test "seasons without a length get the fairest draw of the lengths that they come to" {
+  set_time_limit(120s)
+  is_all_flexible = each(false, true)
+  var with_late_games = 0
+  for seed in 0..200 {
+    leagues = flexible_club(seed, is_all_flexible)
+    built = build(leagues, Options { effort: 1 }) catch _ { continue }
+    fixed =
+      List.filled_by(leagues.size, index => League { ..leagues[index], weeks: built.weeks(index) })
+    var booked = List<Booking>()
+    best = fairest(fixed, choices_of(fixed), edit booked) else panic("there's a draw")
+    expect (seed, reported_unfairness(built)) == (seed, best)
+    if built.late_games(0, 0) > 0 { with_late_games += 1 }
+  }
+
+  expect with_late_games >= 40
+}
