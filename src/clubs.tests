@@ -1,6 +1,7 @@
 // Draws tiny clubs at random, for the tests that compare the library with src/model.tests.
 import random { Rng }
-import ./club { Day, League, Player, Sheet, Start, Team }
+import ./club { Day, League, Player, SeasonWeeks, Sheet, Start, Team }
+import ./obstacles
 
 // Some of these overlap, some just touch, and the last runs into the next week.
 const times: List<(Day, Int)> = [(:monday, 0), (:monday, 1), (:monday, 2), (:sunday, 23)]
@@ -63,3 +64,13 @@ pub fn roughened(take leagues: List<League>, seed: Int) -> List<League> {
 }
 
 pub fn to_the_minute(seed: Int) -> List<League> { roughened(on_the_hour(seed), seed) }
+
+// Three leagues compete for the ice, and each season is only just long enough by itself.
+pub fn crowded(seed: Int) -> List<League> {
+  var rng = random.new(seed)
+  drawn = ["Open", "Mixed", "Night"].map(name => random_league(name, rng.between(2, 5), edit rng))
+  roughened(drawn, seed).map(league => {
+    weeks: SeasonWeeks = (obstacles.fewest_weeks(league) else 1) + rng.below(2)
+    League { ..league, weeks: if rng.chance(0.9) { weeks } else { none } }
+  })
+}

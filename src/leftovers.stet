@@ -11,7 +11,8 @@ pub data Block { reason: Reason, slots: Int }
 pub type Reason =
   | player_is_busy(player: Text, team: Text, league: Text)
   | sheets_are_taken(leagues: List<Text>)
-  | team_is_busy(team: Text)  // It's playing then, or has all its games for that week.
+  | team_is_busy(team: Text)     // It has all its games for that week.
+  | team_is_playing(team: Text)  // It has room in that week, but is on the ice then.
 
 pub fn explain(leagues: [League], board: Board, game: Int) -> Leftover {
   pairing = board.pairings[game]
@@ -36,18 +37,20 @@ pub fn explain(leagues: [League], board: Board, game: Int) -> Leftover {
 fn reasons_at(leagues: [League], board: Board, game: Int, week: Int, start: Int) -> Set<Reason> {
   var others = List<Int>()
   board.each_overlapping(week, start, other => others.push(other))
+  on_ice = others.flat_map(other => [board.pairings[other].first, board.pairings[other].second])
 
   var reasons = Set<Reason>()
   pairing = board.pairings[game]
   for team in [pairing.first, pairing.second] {
+    name = team_at(leagues, board, team).name
     if board.team_games[team][week].size >= board.leagues[pairing.league].games_per_week {
-      _ = reasons.add(:team_is_busy(team_at(leagues, board, team).name))
+      _ = reasons.add(:team_is_busy(name))
+    } else if on_ice.has(team) {
+      _ = reasons.add(:team_is_playing(name))
     }
 
-    for other in others {
-      for playing in [board.pairings[other].first, board.pairings[other].second] {
-        reasons.extend(clashes(leagues, board, team, playing))
-      }
+    for playing in on_ice {
+      if playing != team { reasons.extend(busy_players(leagues, board, team, playing)) }
     }
   }
 
@@ -61,10 +64,9 @@ fn reasons_at(leagues: [League], board: Board, game: Int, week: Int, start: Int)
   reasons
 }
 
-// Returns the reasons that `team` can't play while `playing` is on the ice.
-fn clashes(leagues: [League], board: Board, team: Int, playing: Int) -> List<Reason> {
+// Returns a reason for each player whom `team` is missing while `playing` is on the ice.
+fn busy_players(leagues: [League], board: Board, team: Int, playing: Int) -> List<Reason> {
   other = team_at(leagues, board, playing)
-  if playing == team { return [:team_is_busy(other.name)] }
   league = leagues[board.teams[playing].league]
   shared = team_at(leagues, board, team).players.filter(player => other.has_player(player.key))
   shared.map(player => Reason.player_is_busy(player.name, other.name, league.name))

@@ -7,7 +7,7 @@ import ./scheduler { Options, build }
 
 // `minutes` has the first and last minutes of the season that the game takes. Teams count as people
 // too.
-data Booking {
+pub data Booking {
   teams: List<Text>,
   people: List<Text>,
   week: Int,
@@ -16,11 +16,11 @@ data Booking {
   is_late: Bool,
 }
 
-fn season(league: League) -> Int { league.weeks else panic("these leagues have a length") }
+pub fn season(league: League) -> Int { league.weeks else panic("these leagues have a length") }
 
-fn roster(team: Team) -> List<Text> { team.players.map(player => player.name.lower_ascii()) }
+pub fn roster(team: Team) -> List<Text> { team.players.map(player => player.name.lower_ascii()) }
 
-fn booking(league: League, a: Team, b: Team, week: Int, start: Start, sheet: Sheet) -> Booking {
+pub fn booking(league: League, a: Team, b: Team, week: Int, start: Start, sheet: Sheet) -> Booking {
   first = ((week * 7 + Int(start.day)) * 24) * 60 + start.minute
   Booking {
     teams: [a.name, b.name],
@@ -57,11 +57,11 @@ fn choices_of(leagues: [League]) -> List<Choice> {
 }
 
 // Of two games that overlap, one is on the ice in the other's first minute.
-fn overlap(a: Booking, b: Booking) -> Bool {
+pub fn overlap(a: Booking, b: Booking) -> Bool {
   a.minutes.0 <= b.minutes.0 <= a.minutes.1 or b.minutes.0 <= a.minutes.0 <= b.minutes.1
 }
 
-fn fits(booked: [Booking], next: Booking, games_per_week: Int) -> Bool {
+pub fn fits(booked: [Booking], next: Booking, games_per_week: Int) -> Bool {
   for other in booked {
     if not overlap(other, next) { continue }
     if other.sheet == next.sheet or other.people.any(name => next.people.has(name)) { return false }

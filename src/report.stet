@@ -133,6 +133,7 @@ fn explain_reason(reason: Reason) -> Text {
     :player_is_busy(player, team, league) => "{player} is playing for {team} ({league})"
     :sheets_are_taken(leagues) => "every sheet is taken, by {leagues.join(" and ")}"
     :team_is_busy(team) => "{team} is already playing that week"
+    :team_is_playing(team) => "{team} is playing another game then"
   }
 }
 

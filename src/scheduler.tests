@@ -1,5 +1,7 @@
 import ./club { Sheet }
-import ./leftovers { Block }
+import ./clubs
+import ./leftovers { Block, Reason }
+import ./reasons
 import ./samples
 
 const quick = Options { effort: 1 }
@@ -106,4 +108,24 @@ test "a season isn't lengthened for leagues that it doesn't compete with" {
     ["Open", "Mixed", "Night", "Friday"].map(name => samples.league(name, 4, 3, 1, weeks: none))
   leagues[3].starts[0].day = :friday
   expect build(leagues, Options { ..quick, seed }).weeks(3) == 3
+}
+
+test "when no draw is found, each reason and its count are true of the best attempt" {
+  set_time_limit(120s)
+  var seen = List<Reason>()
+  for seed in 0..150 {
+    leagues = clubs.crowded(seed)
+    left = leftovers_of(leagues) catch :impossible(_) { continue }
+
+    // A NoDraw doesn't hold the attempt, so this makes the same one again.
+    var work = Board(leagues, leagues.map(first_length)), rng = random.new(quick.seed)
+    _ = place_fixed_seasons(edit work, leagues, placing_steps_per_effort, edit rng) catch _ {}
+    reasons.expect_true(leagues, work.games(), left)
+    seen.extend(left.flat_map(game => game.blocks.map(block => block.reason)))
+  }
+
+  expect seen.count(reason => reason is :player_is_busy(_, _, _)) >= 20
+  expect seen.count(reason => reason is :sheets_are_taken([_, _, ..])) >= 20
+  expect seen.count(reason => reason is :team_is_busy(_)) >= 20
+  expect seen.count(reason => reason is :team_is_playing(_)) >= 20
 }
