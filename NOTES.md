@@ -35,6 +35,7 @@
 - A league with fewer than two teams has no games, and isn't an error.
 - The file may not repeat a sheet, a league, or a league's team, start or setting, or list a player
   twice on one team. A player's name can't contain `,`, `:` or `#`.
+- The file's lines end with LF or CR LF. Any other line break inside a line is refused.
 - If a library caller spells a sheet in several ways, its games have the first spelling.
 - When the search gives up, the command explains three leftover games of each league and counts the
   rest. The library returns them all.

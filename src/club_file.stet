@@ -42,6 +42,14 @@ fn split_lines(text: Str) -> List<Line> {
   for index, raw in text.trim_prefix("\u{feff}").lines() {
     number = index + 1
     content = unicode.trim(raw)
+
+    // An editor may show these as two lines, and the second would be lost in a comment or a name.
+    if content.chars.any(
+      char => char is '\r' | '\u{b}' | '\u{c}' | '\u{85}' | '\u{2028}' | '\u{2029}'
+    ) {
+      fail Mistake { line: number, message: "a line has to end with LF or CR LF" }
+    }
+
     if content.is_empty() or content.starts_with("#") { continue }
     (key, some(value)) = content.cut(':')
       else fail Mistake { line: number, message: "expected a line such as `league: Open`" }

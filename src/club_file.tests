@@ -1,3 +1,6 @@
+import random
+import ./writer
+
 const sample = """
   # A comment
   sheets: A, B, Far Wall
@@ -36,6 +39,13 @@ test "a file from Windows reads the same" {
   expect parse("\u{feff}" + sample.replace("\n", "\r\n")) == parse(sample)
 }
 
+// The check judges a draw by the leagues that were read, so it can't notice what the reader loses.
+test "any club is read back exactly, however it's written" (seed: u32) {
+  var rng = random.new(seed)
+  drawn = writer.random_club(edit rng)
+  expect parse(writer.write(drawn, edit rng)) == drawn.leagues
+}
+
 fn mistake_in(text: Str) -> Text {
   _ = parse(text) catch e { return "{e.line else 0}: {e.message}" }
   "no mistake"
@@ -69,6 +79,13 @@ test "a roster that could hide a shared player is refused" {
   expect mistake_after_sample("team: Hacks: Bo#skip") == "12: a comment needs a line of its own"
   expect mistake_after_sample("team: Hacks: II: Bo").ends_with("can't contain `:`")
   expect mistake_after_sample("team: Hacks: Ann,, Bo") == "12: a name is missing"
+}
+
+test "a line can't hide behind a line break of another kind" {
+  line_break = each("\r", "\u{b}", "\u{c}", "\u{85}", "\u{2028}", "\u{2029}")
+  lines = each("# A comment|team: Hacks: Bo", "league: Mixed|weeks: 3", "team: Hacks|weeks: 3")
+  expect mistake_after_sample(lines.replace("|", line_break))
+    == "12: a line has to end with LF or CR LF"
 }
 
 test "a start needs a real day, time and sheets" {

@@ -1,0 +1,140 @@
+// Draws clubs with every part of the file's format, and writes them in all the ways that README.md
+// allows. It calls nothing of the reader's.
+import random { Rng }
+import ./club { Day, League, Player, Sheet, Start, Team }
+
+// Some of these are the format's own words, or begin another name.
+const names: List<Text> = [
+  "A",
+  "Al",
+  "Al B",
+  "late",
+  "on",
+  "on late",
+  "team",
+  "league",
+  "7",
+  "O'Neil-Roy Jr.",
+  "Zo\u{eb}",
+  "\u{674e}",
+]
+
+pub data Club { sheets: List<Sheet>, leagues: List<League> }
+
+pub fn random_club(edit rng: Rng) -> Club {
+  sheets = rng.sample(names, rng.between(1, 8)).map(name => Sheet(name))
+  leagues = rng.sample(names, rng.between(1, 4)).map(name => random_league(name, sheets, edit rng))
+  Club { sheets, leagues }
+}
+
+fn random_league(name: Str, sheets: [Sheet], edit rng: Rng) -> League {
+  teams = rng.sample(names, rng.below(7)).map(team => Team {
+    name: if rng.chance(0.2) { "{team} #2" } else { team },
+    players: rng.sample(names, rng.below(9)).map(player => Player(player)),
+  })
+
+  var starts = List<Start>()
+  for _ in 0..rng.below(6) {
+    (day, minute) = (Day.all[rng.below(7)], near_an_end(0, 24 * 60 - 1, edit rng))
+    if starts.any(start => start.day == day and start.minute == minute) { continue }
+    on = if rng.chance(0.3) { copy sheets } else { rng.sample(sheets, rng.between(1, sheets.size)) }
+    starts.push(Start { day, minute, sheets: on, is_late: rng.chance(0.5) })
+  }
+
+  League {
+    name,
+    teams,
+    starts,
+    game_minutes: near_an_end(1, 24 * 60, edit rng),
+    weeks: if rng.chance(0.5) { near_an_end(1, 1000, edit rng) } else { none },
+    games_per_week: near_an_end(1, 1000, edit rng),
+  }
+}
+
+// Returns any number from `low` to `high`, but often one of those two.
+fn near_an_end(low: Int, high: Int, edit rng: Rng) -> Int {
+  [low, high, rng.between(low, high), rng.between(low, high)][rng.below(4)]
+}
+
+pub fn write(club: Club, edit rng: Rng) -> Text {
+  var lines: List<Text> = [
+    line("sheets", listed(club.sheets.map(sheet => sheet.name), edit rng), edit rng),
+  ]
+  for league in club.leagues {
+    lines.push(line("league", league.name, edit rng))
+    lines.append(league_lines(league, club.sheets, edit rng))
+  }
+
+  var text = if rng.chance(0.2) { "\u{feff}" } else { "" }
+  for index, each in lines {
+    if rng.chance(0.2) {
+      text.add(one_of(["\n", " \t\r\n", "# team: Ghosts: Al\n", "  #\n"], edit rng))
+    }
+
+    text.add(each)
+    if index < lines.size - 1 or rng.chance(0.5) { text.add(one_of(["\n", "\r\n"], edit rng)) }
+  }
+
+  text
+}
+
+// The teams keep their order, and so do the starts, but the kinds of line are mixed.
+fn league_lines(league: League, sheets: [Sheet], edit rng: Rng) -> List<Text> {
+  var kinds: List<List<Text>> = [
+    league.teams.map(team => line("team", team_text(team, edit rng), edit rng)),
+    league.starts.map(start => line("start", start_text(start, sheets, edit rng), edit rng)),
+    [line("game length", clock(league.game_minutes, edit rng), edit rng)],
+  ]
+
+  if league.weeks is some(weeks) { kinds.push([line("weeks", "{weeks}", edit rng)]) }
+  if league.games_per_week > 1 or rng.chance(0.5) {
+    kinds.push([line("games per week", "{league.games_per_week}", edit rng)])
+  }
+
+  var lines = List<Text>()
+  while kinds.any(kind => not kind.is_empty()) {
+    edit kind = kinds[rng.below(kinds.size)]
+    if not kind.is_empty() { lines.push(kind.remove(0)) }
+  }
+
+  lines
+}
+
+fn team_text(team: Team, edit rng: Rng) -> Text {
+  if team.players.is_empty() and rng.chance(0.5) { return team.name }
+  "{team.name}{padding(edit rng)}:{listed(team.players.map(player => player.name), edit rng)}"
+}
+
+fn start_text(start: Start, sheets: [Sheet], edit rng: Rng) -> Text {
+  day = start.day.title.first_bytes(if rng.chance(0.5) { 3 } else { 9 })
+  var text = "{day} {clock(start.minute, edit rng)}"
+  if start.is_late { text.add(" late") }
+  if start.sheets != sheets or rng.chance(0.5) {
+    text.add(" on {listed(start.sheets.map(sheet => sheet.name), edit rng)}")
+  }
+
+  respelled(text, edit rng)
+}
+
+fn clock(minutes: Int, edit rng: Rng) -> Text {
+  "{(minutes / 60).zero_pad(rng.between(1, 2))}:{(minutes % 60).zero_pad(2)}"
+}
+
+fn line(key: Str, value: Str, edit rng: Rng) -> Text {
+  "{padded(respelled(key, edit rng), edit rng)}:{padded(value, edit rng)}"
+}
+
+fn listed(items: [Text], edit rng: Rng) -> Text {
+  items.map(item => padded(item, edit rng)).join(",")
+}
+
+fn respelled(text: Str, edit rng: Rng) -> Text {
+  cased = one_of([text, text.upper_ascii(), text.lower_ascii()], edit rng)
+  cased.replace(" ", one_of([" ", "  ", "\t"], edit rng))
+}
+
+fn padded(text: Str, edit rng: Rng) -> Text { "{padding(edit rng)}{text}{padding(edit rng)}" }
+
+fn padding(edit rng: Rng) -> Text { one_of(["", "", " ", "  ", "\t", "\u{a0}"], edit rng) }
+
+fn one_of(texts: [Text], edit rng: Rng) -> Text { texts[rng.below(texts.size)] }
