@@ -1,5 +1,6 @@
 import ./club { Sheet }
 import ./club_file
+import ./clubs
 
 const sample = """
   sheets: West, East
@@ -87,4 +88,59 @@ test "a league's first few leftover games are explained" {
     More weeks, start times or sheets may help, and so may more effort or another seed.
 
     """
+}
+
+// Returns the cells of each table's rows, without its heading. A title counts as an empty table.
+fn tables_in(text: Str) -> List<List<List<Text>>> {
+  text.split_text("\n\n").map(section => {
+    section.lines()[1..].map(row => {
+      row.split_text("  ").map(cell => "{cell.trim()}").filter(cell => not cell.is_empty())
+    })
+  })
+}
+
+fn game_row(league: League, game: Game) -> List<Text> {
+  start = league.starts[game.start]
+  clock = (start.minute / 60 * 100 + start.minute % 60).zero_pad(4)
+  [
+    "{game.week + 1}",
+    start.day.title,
+    "{clock[..2]}:{clock[2..]}{if start.is_late { " late" } else { "" }}",
+    game.sheet.name,
+    "{league.teams[game.first].name} v {league.teams[game.second].name}",
+  ]
+}
+
+// Works out a team's counts from the printed games, as a reader would.
+fn count_row(team: Str, weeks: Int, rows: [List<Text>]) -> List<Text> {
+  theirs = rows.filter(row => row[4].split_text(" v ").any(name => name == team))
+  byes = List
+    .filled_by(weeks, week => "{week + 1}")
+    .filter(week => not theirs.any(row => row[0] == week))
+  counts: List<Text> = [team, "{theirs.count(row => row[2].ends_with("late"))}", "{byes.size}"]
+  if byes.is_empty() { counts } else { counts + [byes.join(", ")] }
+}
+
+test "what's printed is the draw that was checked, and the counts are those of the printed games" {
+  set_time_limit(120s)
+  var printed = 0
+  for seed in 0..60 {
+    built = scheduler.build(clubs.crowded(seed), scheduler.Options { effort: 1 }) catch _ {
+      continue
+    }
+
+    printed += 1
+    tables = tables_in(describe(built))
+    for index, league in built.leagues {
+      (games, counts) = (tables[3 * index + 1], tables[3 * index + 2])
+      expected =
+        built.games.filter(game => game.league == index).map(game => game_row(league, game))
+      expect games.sorted() == expected.sorted()
+      expect games.map(row => row.first_items(3).join(" "))
+        == expected.map(row => row.first_items(3).join(" "))
+      expect counts == league.teams.map(team => count_row(team.name, built.weeks(index), games))
+    }
+  }
+
+  expect printed >= 10
 }
