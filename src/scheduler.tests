@@ -129,3 +129,22 @@ test "when no draw is found, each reason and its count are true of the best atte
   expect seen.count(reason => reason is :team_is_busy(_)) >= 20
   expect seen.count(reason => reason is :team_is_playing(_)) >= 20
 }
+
+// The file refuses these, but a caller of the library can give them.
+test "leagues, teams, starts and players that are repeated get a draw or a reason" (seed: u32) {
+  var leagues = clubs.to_the_minute(seed)
+  leagues.push(leagues[0])
+  for edit league in leagues {
+    league.starts.push(club.Start { ..league.starts[0], is_late: not league.starts[0].is_late })
+    league.teams[1].name = league.teams[0].name
+    league.teams[0].players.extend(copy league.teams[0].players)
+    if seed % 2 == 0 { league.weeks = none }
+  }
+
+  built = build(leagues, quick) catch failure {
+    expect failure is :impossible([_, ..]) | :not_found([_, ..])
+    return
+  }
+
+  expect built.games.size == leagues.sum(league => league.game_count())
+}
