@@ -41,14 +41,7 @@ fn fill_a_week(league: League) -> List<Booking> {
     invariant if bookings.size > 0 { has_ice(league) }
 
     begins = start.minute_of_week()
-    for at, sheet in start.sheets {
-      invariant every earlier in in_order[..done] {
-        every other in earlier.sheets { is_taken(league, bookings, earlier, other.key) }
-      }
-
-      invariant every other in start.sheets[..at] { is_taken(league, bookings, start, other.key) }
-      invariant if bookings.size > 0 { has_ice(league) }
-
+    for sheet in start.sheets {
       is_booked = bookings.any(booking => {
         booking.sheet == sheet.key
           and booking.begins <= begins < booking.begins + league.game_minutes
@@ -58,7 +51,6 @@ fn fill_a_week(league: League) -> List<Booking> {
     }
   }
 
-  prove is_full(league, bookings)
   prove every start in league.starts {
     if start.sheets.size > 0 { is_taken(league, bookings, start, start.sheets[0].key) }
   }

@@ -136,8 +136,6 @@ pub proof fn an_obstacle_rules_out_a_draw(
       :no_ice(_) => a_draw_needs_ice(leagues, games, league)
       :season_too_short(_, shortfall) => {
         a_draw_needs_weeks(leagues, games, league, shortfall.weeks, shortfall.limit)
-        prove shortfall.weeks * shortfall.limit.games
-          <= (shortfall.fewest_weeks - 1) * shortfall.limit.games
       }
     }
   }

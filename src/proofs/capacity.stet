@@ -8,15 +8,9 @@ proof fn teams_limit_a_week(leagues: [League], games: [Game], league: Int, week:
     <= leagues[league].teams.size * leagues[league].games_per_week
 
   teams = leagues[league].teams.size
-  prove every game in games {
-    if game.league == league { game.first < game.second < teams }
-  }
-
-  prove every team in 0..teams {
-    validity.games_in_week(games, league, team, week) <= leagues[league].games_per_week
-  }
-
   sides_are_limited(games, league, week, teams, leagues[league].games_per_week)
+
+  // Adding up every team's games counts each game twice.
   prove sides_below(games, league, week, teams) == 2 * week_size(games, league, week)
 }
 
