@@ -45,3 +45,8 @@ test "there are no counts for a team or a league that the draw doesn't have" {
   expect tasks.isolated(() => draw.bye_weeks(league, team)) fails tasks.StopReport { .. }
   expect tasks.isolated(() => draw.late_games(league, team)) fails tasks.StopReport { .. }
 }
+
+test "a game of a league that isn't there is refused" {
+  stray = Game { ..games()[0], league: 1, week: 9 }
+  expect Draw.of(club_file.parse(sample), games() + [stray]) is none
+}

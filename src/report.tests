@@ -66,6 +66,22 @@ test "every obstacle is explained, with nothing that could control a terminal" {
     """
 }
 
+test "a season that's too short for its ice is explained" {
+  text = sample
+    .replace("Mon 9:05", "Mon 9:05 on West")
+    .replace("start: Tue 21:00 late", "weeks: 5\nteam: Pebbles")
+  expect explain(:impossible(obstacles.find(club_file.parse(text)))).lines()[1]
+    == "Open: its 6 games need at least 6 weeks, and it has 5, "
+      + "as its sheets and start times hold only 1 game a week."
+}
+
+test "a league with nobody to play is shown with no weeks" {
+  built =
+    scheduler.build(club_file.parse("sheets: A\nleague: Open\ngame length: 2:00\nteam: Rocks"))
+  expect describe(built).starts_with("Open: 1 team, 0 weeks\n")
+  expect tables_in(describe(built))[1..] == [[], [["Rocks", "0", "0"]]]
+}
+
 test "a league's first few leftover games are explained" {
   game = Leftover { league: "Open", first: "Rocks", second: "Hacks", slots: 7, blocks: [] }
   blocks = [

@@ -18,3 +18,10 @@ grep -v late "$example" | "$PROGRAM" - > out 2> err || code=$?
 test "$code" = 1
 test ! -s out
 grep -q 'every sheet is taken, by Mixed and Open' err
+
+# A draw that couldn't be written in full isn't a success.
+if test -w /dev/full; then
+  code=0
+  "$PROGRAM" "$example" > /dev/full 2> err || code=$?
+  test "$code" = 3
+fi
