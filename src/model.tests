@@ -80,7 +80,7 @@ fn unfairness_of(counts: [List<Int>]) -> (Int, Int) {
   (gaps, counts.sum(each => each.sum(count => count * count)))
 }
 
-fn unfairness(leagues: [League], booked: [Booking]) -> (Int, Int) {
+pub fn unfairness(leagues: [League], booked: [Booking]) -> (Int, Int) {
   var counts = List<List<Int>>()
   for league in leagues {
     games = league.teams.map(team => booked.filter(game => game.teams.has(team.name)))
