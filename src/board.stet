@@ -230,6 +230,19 @@ fn Board.are_linked(self, a: Pairing, b: Pairing) -> Bool {
   [a.first, a.second].any(team => @is_linked[team][b.first] or @is_linked[team][b.second])
 }
 
+// Says whether the leagues have start times that overlap, with a sheet or a player in common.
+pub fn Board.leagues_compete(self, a: Int, b: Int) -> Bool {
+  share_player =
+    @leagues[a].teams.any(team => @leagues[b].teams.any(other => @is_linked[team][other]))
+  @leagues[a].starts.any(start => {
+    @starts[start].overlaps.any(overlap => {
+      @leagues[b].starts.has(overlap.start)
+        and (share_player
+          or @starts[start].sheets.any(sheet => @starts[overlap.start].sheets.has(sheet)))
+    })
+  })
+}
+
 // Returns the games that have been placed.
 pub fn Board.games(self) -> List<Game> {
   var games = List<Game>()

@@ -55,12 +55,12 @@ pub fn build(leagues: [League], options: Options = Options {}) -> Draw fails NoD
     fail :impossible(found)
   }
 
-  var work = Board(leagues, leagues.map(first_length)), rng = random.new(options.seed)
+  first_lengths = leagues.map(first_length)
+  var work = Board(leagues, first_lengths), rng = random.new(options.seed)
   patience = options.effort * placing_steps_per_effort
   place_fixed_seasons(edit work, leagues, patience, edit rng)
   place_flexible_seasons(edit work, leagues, patience, edit rng)
-  fewest_weeks = leagues.filter(league => league.weeks is none).map(first_length).max() else 0
-  seasons.shorten(edit work, fewest_weeks, options.effort * shortening_steps_per_effort, edit rng)
+  seasons.shorten(edit work, first_lengths, options.effort * shortening_steps_per_effort, edit rng)
   balancing.balance(edit work, options.effort * balancing_tries_per_effort, edit rng)
 
   in_order = work.games().sorted_by(game => game.begins(leagues))

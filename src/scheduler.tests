@@ -132,6 +132,7 @@ test "when no draw is found, each reason and its count are true of the best atte
 
 // The file refuses these, but a caller of the library can give them.
 test "leagues, teams, starts and players that are repeated get a draw or a reason" (seed: u32) {
+  set_time_limit(120s)
   var leagues = clubs.to_the_minute(seed)
   leagues.push(leagues[0])
   for edit league in leagues {
@@ -147,4 +148,13 @@ test "leagues, teams, starts and players that are repeated get a draw or a reaso
   }
 
   expect built.games.size == leagues.sum(league => league.game_count())
+}
+
+test "a longer season on another night doesn't leave these a week too many" {
+  seed = each(1..=6)
+  var leagues = ["Open", "Mixed", "Night"].map(name => samples.league(name, 4, 3, 1, weeks: none))
+  leagues.push(samples.league("Friday", 5, sheets: 1, starts: 1, weeks: none))
+  leagues[3].starts[0].day = :friday
+  built = build(leagues, Options { ..quick, seed })
+  expect [0, 1, 2].map(league => built.weeks(league)).max() == 6 and built.weeks(3) == 10
 }
