@@ -57,10 +57,15 @@ Asking about a league or a team that isn't there is a panic.
 `Draw.of(leagues, games)` checks a draw that was edited by hand. `club_file.parse` reads the file,
 and `report` writes the text. examples/library.stet is a whole program that uses it.
 
-The search places games one at a time and evicts those in the way (src/placing.stet). It then moves
-chains of games, and keeps each change that's no less fair (src/balancing.stet, src/fairness.stet).
+The search places games one at a time and evicts those in the way (src/placing.stet), and shortens
+any seasons that grew too long (src/seasons.stet). It then moves chains of games, and keeps each
+change that's no less fair (src/balancing.stet, src/fairness.stet).
 
 ## What's proved, and what's tested
+
+The proofs start at the `League` values that `build` is given, and end at the `Draw` or `NoDraw` that
+it gives back. They take two players, or two sheets, to be the same if their keys are. They don't
+show that `build` finishes, or that it never panics.
 
 **Checked on every call.** The search itself isn't proved. Its answer goes through a check, and it's
 proved that no Draw can be made without passing it, and that it accepts exactly the draws in which:
@@ -68,11 +73,28 @@ proved that no Draw can be made without passing it, and that it accepts exactly 
 - no sheet, team or player is in two games in the same minute, and nobody is on both sides of one
 - every game is at one of its league's start times and sheets, within its season and weekly limit
 
-**Proved.** A Draw's bye weeks and late counts are those of its games. If two teams of a league share
-a player, no valid draw exists.
+**Proved.**
+- A Draw's bye weeks and late counts are those of its games.
+- When `build` says that no draw is possible, there is none. It gives at least one reason, and the
+  names and numbers in each are true of one of the leagues: the player whom opponents share, the lack
+  of ice, or the games and weeks of a season that's too short. No arrangement of that league's games
+  could beat the weekly limit that the reason gives.
+- If opponents share a player, or a league with a game to play has no ice, `build` says that no draw
+  is possible. Other clubs that have no draw may only get "No draw was found".
 
 **Only tested.**
-- That the search finds a draw and makes it even. On 150 tiny clubs, it matches a model that tries
-  every draw. It isn't exhaustive, so on a very tight club it can miss a draw, or the fairest one.
-- Finding and explaining what got in the way, including that a season is too short.
-- Reading the file, deciding that two spellings are one name, and printing the draw.
+- That the search finds a draw and makes it even. On 150 tiny clubs, and on the same clubs with their
+  times moved by a minute, it matches a model that tries every draw. It isn't exhaustive, so on a
+  very tight club it can miss a draw, or the fairest one.
+- That seasons without `weeks` are short and even. On 200 tiny clubs, with one such season and with
+  all of them, the model can't end the longest sooner, or find a fairer draw of the same lengths. A
+  few larger clubs are compared with lengths that were worked out by hand.
+- The reasons under "No draw was found". On drawn clubs, the leftover games, each reason and each
+  count match a model that works from the games of the best attempt.
+- That the weekly limit of a league's ice is no higher than its starts allow, which decides whether a
+  short season is called impossible or is left to the search.
+- Reading the file. Drawn clubs are written in the ways that the format allows, and have to be read
+  back exactly.
+- Printing. The games and counts that are printed for drawn clubs are compared with their draws. The
+  list of shared players and the wording of the reasons are tried on samples.
+- Deciding that two spellings are one name, and refusing counts for a team that isn't there.
