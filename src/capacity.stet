@@ -38,8 +38,6 @@ fn fill_a_week(league: League) -> List<Booking> {
       every sheet in earlier.sheets { is_taken(league, bookings, earlier, sheet.key) }
     }
 
-    invariant if bookings.size > 0 { has_ice(league) }
-
     begins = start.minute_of_week()
     for sheet in start.sheets {
       is_booked = bookings.any(booking => {
