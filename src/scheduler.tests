@@ -158,3 +158,19 @@ test "a longer season on another night doesn't leave these a week too many" {
   built = build(leagues, Options { ..quick, seed })
   expect [0, 1, 2].map(league => built.weeks(league)).max() == 6 and built.weeks(3) == 10
 }
+
+test "a player isn't due in two games because of how the name was typed" {
+  (first, second) = each(
+    ("Ann McKay", "Ann Mc Kay"),
+    ("J.P. Roy", "J. P. Roy"),
+    ("Ann Lee", "Ann Lee\u{200e}"),
+    ("Pat O'Neil", "Pat O\u{2019}Neil"),
+    ("Eve Roy-Orr", "Eve Roy\u{2011}Orr"),
+    ("I\u{15f}\u{131}k", "I\u{15e}IK"),
+  )
+
+  var leagues = ["Open", "Mixed"].map(name => samples.league(name, 2, 2, 1, weeks: 1))
+  leagues[0].teams[0].players.push(club.Player(first))
+  leagues[1].teams[0].players.push(club.Player(second))
+  expect leftovers_of(leagues).size == 1
+}
