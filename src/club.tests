@@ -1,0 +1,65 @@
+// The proofs take names' keys on trust, so these tests are all that says who is the same person.
+import random { Rng }
+
+// No two of these are the same in another case.
+const letters: List<Text> = ["a", "b", "i", "\u{131}k", "\u{e9}", "\u{3c2}", "\u{674e}", "7", "."]
+
+// The ways in which keyboards and word processors write one mark.
+const apostrophes: List<Text> = ["'", "\u{2019}", "\u{2018}", "\u{2bc}", "`", "\u{b4}"]
+const hyphens: List<Text> = ["-", "\u{2010}", "\u{2011}", "\u{2013}", "\u{2014}"]
+
+// Every character that leaves no ink.
+fn blanks() -> List<Char> {
+  ranges = ["White_Space", "Default_Ignorable_Code_Point"].flat_map(property => {
+    unicode.property_ranges(property) else panic("Unicode has this property")
+  })
+
+  var found = List<Char>()
+  for range in ranges.chunks(2) {
+    for code in range[0]..=range[1] {
+      found.push(Char.of(u32(code)) else panic("these are characters"))
+    }
+  }
+
+  found
+}
+
+fn random_spelling(edit rng: Rng) -> List<Text> {
+  marks = letters + ["'", "-"]
+  List.filled_by(rng.between(1, 4), _ => marks[rng.below(marks.size)])
+}
+
+fn typed(spelling: [Text], gaps: [Char], edit rng: Rng) -> Text {
+  var name = ""
+  for mark in spelling {
+    if rng.chance(0.3) { name.push_char(gaps[rng.below(gaps.size)]) }
+    forms: List<Text> = match mark[..] {
+      "'" => apostrophes
+      "-" => hyphens
+      "i" => ["i", "I", "\u{130}"]
+      else => [mark, unicode.upper(mark), unicode.nfd(mark)]
+    }
+
+    name.add(forms[rng.below(forms.size)])
+  }
+
+  name
+}
+
+test "names are one person or sheet just when they're spelled alike, however typed" (seed: u32) {
+  var rng = random.new(seed)
+  gaps = blanks()
+  spelling = random_spelling(edit rng)
+  other = if rng.chance(0.5) { copy spelling } else { random_spelling(edit rng) }
+  (a, b) = (typed(spelling, gaps, edit rng), typed(other, gaps, edit rng))
+  expect (Player(a).key == Player(b).key) == (spelling == other)
+  expect (Sheet(a).key == Sheet(b).key) == (spelling == other)
+}
+
+test "nothing that leaves no ink makes another person, wherever it is in the name" {
+  for blank in blanks() {
+    for name in ["{blank}Ann", "A{blank}nn", "Ann{blank}"] {
+      expect (name, Player(name).key) == (name, Player("Ann").key)
+    }
+  }
+}
