@@ -45,8 +45,8 @@ one league of 100 teams about a minute.
 | `weeks` | Optional, up to 1000. Without it, the season is as short as the search can make it. |
 | `games per week` | Optional, up to 1000. The most that a team may play in a week, which is 1 by default. |
 
-Case and spacing don't matter in names. The same name is the same person, or the same sheet, in every
-league.
+Case, spacing, invisible characters and the style of an apostrophe or a hyphen don't matter in names,
+so "Ann McKay" is "ann mc kay". The same name is the same person, or the same sheet, in every league.
 
 ## The library
 
@@ -97,4 +97,6 @@ proved that no Draw can be made without passing it, and that it accepts exactly 
   back exactly.
 - Printing. The games and counts that are printed for drawn clubs are compared with their draws. The
   list of shared players and the wording of the reasons are tried on samples.
-- Deciding that two spellings are one name, and refusing counts for a team that isn't there.
+- Deciding that two names are the same. Drawn names are typed in many ways, and have to match just
+  when their letters do.
+- Refusing counts for a team that isn't there.

@@ -35,14 +35,22 @@ pub type Player { pub readonly name: Text, pub readonly key: Text }
 
 pub fn Player.new(name: Str) -> Player { Player { name, key: name_key(name) } }
 
-// Ignores case and spacing, so that a slip in typing doesn't split a person or a sheet in two.
+// Ignores case, spacing and the style of apostrophes and hyphens, so that the way a name was typed
+// or pasted doesn't split a person or a sheet in two.
 pub fn name_key(name: Str) -> Text {
-  var spaced = ""
+  var plain = ""
   for char in name.chars {
-    spaced.push_char(if char.is_space() { ' ' } else { char })
+    if char.is_space() or unicode.is_default_ignorable(char) { continue }
+    plain.push_char(plain_form(char))
   }
 
-  unicode.name_key(spaced.words().list().join(" "))
+  // Turkish has an i with a dot and one without, and pairs them with other capitals than English.
+  unicode.name_key(plain).replace("\u{131}", "i").replace("i\u{307}", "i")
+}
+
+fn plain_form(char: Char) -> Char {
+  if char is '\u{2018}' | '\u{2019}' | '\u{2bc}' | '`' | '\u{b4}' { return '\'' }
+  if unicode.category(char) is :dash_punctuation { '-' } else { char }
 }
 
 pub data Team { name: Text, players: List<Player> = [] }

@@ -53,7 +53,8 @@ fn split_lines(text: Str) -> List<Line> {
     if content.is_empty() or content.starts_with("#") { continue }
     (key, some(value)) = content.cut(':')
       else fail Mistake { line: number, message: "expected a line such as `league: Open`" }
-    lines.push(Line { number, key: name_key(key), value: unicode.trim(value) })
+    words = unicode.words(key).map(name_key)
+    lines.push(Line { number, key: words.join(" "), value: unicode.trim(value) })
   }
 
   lines
@@ -179,7 +180,7 @@ fn parse_names(line: Line, text: Str) -> List<Text> {
 
 fn parse_name(line: Line, text: Str) -> Text {
   name = unicode.trim(text)
-  if name.is_empty() { fail line.mistake("a name is missing") }
+  if name_key(name).is_empty() { fail line.mistake("a name is missing") }
   name
 }
 

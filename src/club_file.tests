@@ -79,6 +79,7 @@ test "a roster that could hide a shared player is refused" {
   expect mistake_after_sample("team: Hacks: Bo#skip") == "12: a comment needs a line of its own"
   expect mistake_after_sample("team: Hacks: II: Bo").ends_with("can't contain `:`")
   expect mistake_after_sample("team: Hacks: Ann,, Bo") == "12: a name is missing"
+  expect mistake_after_sample("team: Hacks: Ann, \u{200b}") == "12: a name is missing"
 }
 
 test "a line can't hide behind a line break of another kind" {
