@@ -82,6 +82,16 @@ test "a roster that could hide a shared player is refused" {
   expect mistake_after_sample("team: Hacks: Ann, \u{200b}") == "12: a name is missing"
 }
 
+test "two players aren't read as one" {
+  roster = each("Ann Lee & Bo", "Ann Lee; Bo", "Cy, Ann Lee and Bo")
+  expect mistake_after_sample("team: Hacks: {roster}") == "12: expected `,` between the players"
+}
+
+test "a comment isn't read as more sheets" {
+  expect mistake_in(sample.replace("Far Wall", "Far Wall, C  # D, E are closed"))
+    == "2: a comment needs a line of its own"
+}
+
 test "a line can't hide behind a line break of another kind" {
   line_break = each("\r", "\u{b}", "\u{c}", "\u{85}", "\u{2028}", "\u{2029}")
   lines = each("# A comment|team: Hacks: Bo", "league: Mixed|weeks: 3", "team: Hacks|weeks: 3")
