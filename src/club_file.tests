@@ -46,6 +46,21 @@ test "any club is read back exactly, however it's written" (seed: u32) {
   expect parse(writer.write(drawn, edit rng)) == drawn.leagues
 }
 
+// Returns what a draw relies on: how many sheets each start has, and who plays for each team.
+fn ice_and_players(leagues: [League]) -> (List<Int>, List<List<Player>>) {
+  sheets = leagues.flat_map(league => league.starts.map(start => Int(start.sheets.size)))
+  (sheets, leagues.flat_map(league => league.teams.map(team => team.players)))
+}
+
+test "a slip on any line is refused, or leaves the same ice and players" (seed: u32) {
+  var rng = random.new(seed)
+  drawn = writer.random_club(edit rng)
+  for text in writer.write_with_slips(drawn, edit rng) {
+    leagues = parse(text) catch _ { continue }
+    expect ice_and_players(leagues) == ice_and_players(drawn.leagues)
+  }
+}
+
 fn mistake_in(text: Str) -> Text {
   _ = parse(text) catch e { return "{e.line else 0}: {e.message}" }
   "no mistake"

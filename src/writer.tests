@@ -1,5 +1,5 @@
 // Draws clubs with every part of the file's format, and writes them in all the ways that README.md
-// allows. It calls nothing of the reader's.
+// allows, or with the slips that people make. It calls nothing of the reader's.
 import random { Rng }
 import ./club { Day, League, Player, Sheet, Start, Team }
 
@@ -76,6 +76,33 @@ pub fn write(club: Club, edit rng: Rng) -> Text {
   }
 
   text
+}
+
+const comments: List<Text> = [" # closed", "#2", " # C, D", " #, C", "\t# C: closed, D"]
+const not_commas: List<Text> = [
+  ";", "&", "/", "+", "|", " and ", "\tAND ", ", and ", "\u{ff0c}", "\u{ff1b}", "\u{3001}",
+]
+
+// Returns copies of the club's file with one slip each: a comment at the end of a line, or a roster
+// with something else for one of its commas.
+pub fn write_with_slips(club: Club, edit rng: Rng) -> List<Text> {
+  lines = write(club, edit rng).lines().map(each => "{each}")
+  var texts = List<Text>()
+  for index, each in lines {
+    var slips: List<Text> = [each + one_of(comments, edit rng)]
+    if each.count(":") == 2 and each.cut(':').0.lower_ascii().contains("team") {
+      (before, after) = each.cut_last(',')
+      if after is some(last) { slips.push("{before}{one_of(not_commas, edit rng)}{last}") }
+    }
+
+    for slip in slips {
+      var changed = copy lines
+      changed[index] = slip
+      texts.push(changed.join("\n"))
+    }
+  }
+
+  texts
 }
 
 // The teams keep their order, and so do the starts, but the kinds of line are mixed.
