@@ -34,7 +34,10 @@
   shared across leagues, and last of all it avoids long runs of byes.
 - A league with fewer than two teams has no games, and isn't an error.
 - The file may not repeat a sheet, a league, or a league's team, start or setting, or list a player
-  twice on one team. A player's name can't contain `,`, `:` or `#`.
+  twice on one team.
+- A player's name can't contain `,` `:` `#` `;` `&` `/` `+` `|` or the word "and". A sheet's name can
+  contain `#` only if every sheet's does. A team with a roster can't have `#` and then a space in its
+  name.
 - The file's lines end with LF or CR LF. Any other line break inside a line is refused.
 - If a library caller spells a sheet in several ways, its games have the first spelling.
 - When the search gives up, the command explains three leftover games of each league and counts the

@@ -41,7 +41,7 @@ one league of 100 teams about a minute.
 | `league` | Begins a league. There may be any number. |
 | `game length` | Hours and minutes, up to 24:00. Include any time needed between games. |
 | `start` | A weekly start time, on the 24-hour clock. `late` marks it as late, and `on` limits it to some sheets. |
-| `team` | A team's name, and then its players, if they're known. |
+| `team` | A team's name, and then its players, if they're known, with commas between them. |
 | `weeks` | Optional, up to 1000. Without it, the season is as short as the search can make it. |
 | `games per week` | Optional, up to 1000. The most that a team may play in a week, which is 1 by default. |
 
@@ -94,7 +94,8 @@ proved that no Draw can be made without passing it, and that it accepts exactly 
 - That the weekly limit of a league's ice is no higher than its starts allow, which decides whether a
   short season is called impossible or is left to the search.
 - Reading the file. Drawn clubs are written in the ways that the format allows, and have to be read
-  back exactly.
+  back exactly. With a comment at a line's end, or a common slip for a comma, they have to be refused
+  or keep their ice and players.
 - Printing. The games and counts that are printed for drawn clubs are compared with their draws. The
   list of shared players and the wording of the reasons are tried on samples.
 - Deciding that two names are the same. Drawn names are typed in many ways, and have to match just

@@ -70,7 +70,13 @@ fn parse_sheets(lines: [Line]) -> List<Sheet> {
     fail extra.mistake("expected `league`, as in `league: Open`")
   }
 
-  parse_names(line, line.value).map(name => Sheet(name))
+  // Sheets may be numbered, as in `#1, #2`. Otherwise a comment's words would become more sheets.
+  names = parse_names(line, line.value)
+  if names.any(name => name.has('#')) and not names.all(name => name.has('#')) {
+    fail line.mistake("a comment needs a line of its own")
+  }
+
+  names.map(name => Sheet(name))
 }
 
 fn parse_league(heading: Line, lines: [Line], sheets: [Sheet]) -> League {
@@ -110,9 +116,22 @@ fn parse_team(line: Line, earlier: [Team]) -> Team {
     fail line.mistake("a team's or a player's name can't contain `:`")
   }
 
-  // A comment at the end of a roster would otherwise turn its last player into someone else.
-  if names.has('#') { fail line.mistake("a comment needs a line of its own") }
+  // A comment would otherwise turn the last player into someone else, or be read as the roster.
+  if names.has('#') or title.contains("# ") {
+    fail line.mistake("a comment needs a line of its own")
+  }
+
+  // Two players who were read as one would match nobody on another team.
+  if has_other_separator(names) { fail line.mistake("expected `,` between the players") }
   Team { name, players: parse_names(line, names).map(player => Player(player)) }
+}
+
+// NFKC turns full-width punctuation into ASCII, except for the ideographic comma.
+fn has_other_separator(roster: Str) -> Bool {
+  roster.split(',').any(name => {
+    unicode.nfkc(name).chars.any(char => char is ',' | ';' | '&' | '/' | '+' | '|' | '\u{3001}')
+      or unicode.words(name).any(word => is_same_name(word, "and"))
+  })
 }
 
 // Reads "Tue 20:45 late on A, B". Without `on`, the start has all of the club's sheets.

@@ -107,6 +107,14 @@ test "a comment isn't read as more sheets" {
     == "2: a comment needs a line of its own"
 }
 
+test "sheets may be numbered with #, and a name may contain the letters of a separator" {
+  text = "sheets: #1, Sheet #2\nleague: Open\ngame length: 2:00\nstart: Mon 9:00\n"
+  league = parse(text + "team: Lee & Chen #2: Andy Rand, Bo")[0]
+  expect league.starts[0].sheets == [Sheet("#1"), Sheet("Sheet #2")]
+  expect league.teams
+    == [Team { name: "Lee & Chen #2", players: [Player("Andy Rand"), Player("Bo")] }]
+}
+
 test "a line can't hide behind a line break of another kind" {
   line_break = each("\r", "\u{b}", "\u{c}", "\u{85}", "\u{2028}", "\u{2029}")
   lines = each("# A comment|team: Hacks: Bo", "league: Mixed|weeks: 3", "team: Hacks|weeks: 3")

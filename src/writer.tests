@@ -79,8 +79,19 @@ pub fn write(club: Club, edit rng: Rng) -> Text {
 }
 
 const comments: List<Text> = [" # closed", "#2", " # C, D", " #, C", "\t# C: closed, D"]
+
 const not_commas: List<Text> = [
-  ";", "&", "/", "+", "|", " and ", "\tAND ", ", and ", "\u{ff0c}", "\u{ff1b}", "\u{3001}",
+  ";",
+  "&",
+  "/",
+  "+",
+  "|",
+  " and ",
+  "\tAND ",
+  ", and ",
+  "\u{ff0c}",
+  "\u{ff1b}",
+  "\u{3001}",
 ]
 
 // Returns copies of the club's file with one slip each: a comment at the end of a line, or a roster
