@@ -34,6 +34,12 @@ test "the empty weeks at the end of a given season are byes" {
   expect draw.bye_weeks(0, 1) == [1, 2, 4, 5]
 }
 
+test "a game that was edited by hand may name its teams in either order" {
+  var edited = games()
+  edited[0] = Game { ..edited[0], first: 1, second: 0 }
+  expect Draw.of(club_file.parse(sample), edited)?.games == edited
+}
+
 test "part of a draw isn't a draw" {
   expect Draw.of(club_file.parse(sample), games()[1..]) is none
 }
