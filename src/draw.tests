@@ -1,7 +1,10 @@
+import random
 import sim
 import tasks
 import ./club { Sheet }
 import ./club_file
+import ./clubs
+import ./scheduler
 
 const sample = """
   sheets: A
@@ -38,6 +41,25 @@ test "a game that was edited by hand may name its teams in either order" {
   var edited = games()
   edited[0] = Game { ..edited[0], first: 1, second: 0 }
   expect Draw.of(club_file.parse(sample), edited)?.games == edited
+}
+
+test "a draw is accepted, with the same counts, however its games are written" (seed: u32) {
+  leagues = clubs.to_the_minute(seed)
+  built = scheduler.build(leagues, scheduler.Options { effort: 1 }) catch _ { return }
+  var rng = random.new(seed), rewritten = copy built.games
+  rng.shuffle(edit rewritten)
+  for edit game in rewritten {
+    if rng.chance(0.5) { (game.first, game.second) = (game.second, game.first) }
+    game.sheet = Sheet(game.sheet.name.lower_ascii())
+  }
+
+  draw = Draw.of(leagues, rewritten) else panic("it's the same draw")
+  for index, league in leagues {
+    for team in 0..league.teams.size {
+      expect draw.bye_weeks(index, team) == built.bye_weeks(index, team)
+      expect draw.late_games(index, team) == built.late_games(index, team)
+    }
+  }
 }
 
 test "part of a draw isn't a draw" {

@@ -2,7 +2,8 @@
 import ./club { League, Sheet, Team, minutes_per_week }
 
 // `league` is a position in the list of leagues, and the teams and `start` are positions in that
-// league's lists. Weeks count from 0, and every league's season begins in the same week.
+// league's lists. Either team may be `first`. Weeks count from 0, and every league's season begins
+// in the same week.
 pub data Game { league: Size, first: Size, second: Size, week: u32, start: Size, sheet: Sheet }
 
 pub fn Game.has_team(self, league: Int, team: Int) -> Bool {
@@ -14,7 +15,9 @@ pub fn Game.has_team(self, league: Int, team: Int) -> Bool {
 pub spec fn is_offered(leagues: [League], game: Game) -> Bool {
   league = leagues.get(game.league) else return false
   start = league.starts.get(game.start) else return false
-  game.first < game.second < league.teams.size
+  game.first < league.teams.size
+    and game.second < league.teams.size
+    and game.first != game.second
     and (any sheet in start.sheets { sheet.key == game.sheet.key })
     and (if league.weeks is some(weeks) { game.week < weeks })
 }
@@ -24,7 +27,11 @@ pub spec fn involves(game: Game, league: Int, team: Int) -> Bool {
 }
 
 pub spec fn meetings(games: [Game], league: Int, first: Int, second: Int) -> Int {
-  games.count(game => game.league == league and game.first == first and game.second == second)
+  games.count(game => {
+    game.league == league
+      and ((game.first == first and game.second == second)
+        or (game.first == second and game.second == first))
+  })
 }
 
 pub spec fn games_in_week(games: [Game], league: Int, team: Int, week: Int) -> Int {

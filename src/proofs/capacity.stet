@@ -23,7 +23,7 @@ spec fn sides_below(games: [Game], league: Int, week: Int, teams: Int) -> Int {
 proof fn sides_are_limited(games: [Game], league: Int, week: Int, teams: Int, each: Int) {
   require teams >= 0,
     every game in games {
-      if game.league == league { game.first < game.second }
+      if game.league == league { game.first != game.second }
     }
 
   require every team in 0..teams { validity.games_in_week(games, league, team, week) <= each }

@@ -44,12 +44,14 @@ proof fn a_draw_needs_weeks(
 
 // Counts the games between the teams whose positions are below `teams`.
 spec fn games_among(games: [Game], league: Int, teams: Int) -> Int {
-  games.count(game => game.league == league and game.second < teams)
+  games.count(game => game.league == league and game.first < teams and game.second < teams)
 }
 
 // Counts the games between `second` and the teams whose positions are below `teams`.
 spec fn games_against(games: [Game], league: Int, second: Int, teams: Int) -> Int {
-  games.count(game => game.league == league and game.second == second and game.first < teams)
+  games.count(
+    game => validity.involves(game, league, second) and min(game.first, game.second) < teams
+  )
 }
 
 spec fn games_before(games: [Game], league: Int, week: Int) -> Int {
@@ -73,7 +75,7 @@ proof fn every_pairing_takes_a_game(games: [Game], league: Int, teams: Int) {
 }
 
 proof fn every_opponent_takes_a_game(games: [Game], league: Int, second: Int, teams: Int) {
-  require teams >= 0,
+  require 0 <= teams <= second,
     every first in 0..teams { validity.meetings(games, league, first, second) == 1 }
   decreases teams
   claim games_against(games, league, second, teams) >= teams
