@@ -119,7 +119,8 @@ fn check_offered(leagues: [League], game: Game) -> Bool {
   league = leagues.get(game.league) else return false
   start = league.starts.get(game.start) else return false
   if league.weeks is some(weeks) and game.week >= weeks { return false }
-  game.first < game.second < league.teams.size
+  max(game.first, game.second) < league.teams.size
+    and game.first != game.second
     and start.sheets.any(sheet => sheet.key == game.sheet.key)
 }
 
@@ -138,9 +139,10 @@ fn check_round_robin(leagues: [League], games: [Game]) -> Bool {
 }
 
 fn count_meetings(games: [Game], league: Int, first: Int, second: Int) -> Int {
+  proved require first != second
   claim result == meetings(games, league, first, second)
 
-  games.count(game => game.league == league and game.first == first and game.second == second)
+  games.count(game => game.has_team(league, first) and game.has_team(league, second))
 }
 
 fn check_weekly_limit(leagues: [League], games: [Game], game: Game) -> Bool {

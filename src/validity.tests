@@ -43,6 +43,8 @@ test "every pairing has to appear exactly once" {
   expect not passes_check(leagues, games[1..])
   expect not passes_check(leagues, games + [Game { ..games[0], week: 3 }])
   expect not passes_check(leagues, games + [Game { ..games[0], first: 1, second: 0, week: 3 }])
+  expect not passes_check(leagues, games + [Game { ..games[0], second: each(0, 3), week: 3 }])
+  expect not passes_check(leagues, games + [Game { ..games[0], first: 3, week: 3 }])
 }
 
 test "a game has to use its league's weeks, starts and sheets" {
