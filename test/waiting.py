@@ -2,7 +2,9 @@
 # A league without `weeks` may have to wait until others have finished with the ice. Finding that out
 # shouldn't take much longer than being told. This compares processor time, so that it holds on any
 # machine, however busy.
+import itertools
 import os
+import random
 import re
 import resource
 import subprocess
@@ -10,25 +12,29 @@ import subprocess
 MOST_TIMES_SLOWER = 8
 
 
-def league(name, teams, starts, weeks):
+# The player, if there is one, is on its first team.
+def league(name, teams, starts, weeks, player=""):
     lines = [f"league: {name}", "game length: 2:00"] + [f"start: {start}" for start in starts]
-    return lines + [f"team: T{team}" for team in range(teams)] + [f"weeks: {weeks}"] * bool(weeks)
+    lines += [f"team: T{team}: {player if team == 0 else ''}" for team in range(teams)]
+    return lines + [f"weeks: {weeks}"] if weeks else lines
 
 
-# Returns the processor time, and the length of the last league's season.
-def run(lines):
+# Returns the processor time that it took to give the last league's season this length, or to find no
+# draw if `weeks` is None.
+def seconds_for(lines, weeks):
     before = resource.getrusage(resource.RUSAGE_CHILDREN).ru_utime
     command = [os.environ["PROGRAM"], "-", "--effort", "1"]
-    done = subprocess.run(command, input="\n".join(lines), stdout=subprocess.PIPE, text=True, check=True)
-    seconds = resource.getrusage(resource.RUSAGE_CHILDREN).ru_utime - before
-    return seconds, int(re.findall(r" teams, (\d+) weeks$", done.stdout, re.M)[-1])
+    done = subprocess.run(command, input="\n".join(lines), capture_output=True, text=True)
+    if weeks is None:
+        assert done.returncode == 1 and done.stderr.startswith("No draw was found"), done
+    else:
+        assert done.returncode == 0, done
+        assert re.findall(r" teams, (\d+) weeks$", done.stdout, re.M)[-1] == str(weeks), done
+    return resource.getrusage(resource.RUSAGE_CHILDREN).ru_utime - before
 
 
-def check(club, teams, starts, weeks):
-    told, _ = run(club + league("Waiting", teams, starts, weeks))
-    found, found_weeks = run(club + league("Waiting", teams, starts, None))
-    print(f"{teams} teams, {weeks} weeks: {found:.2f} s, and {told:.2f} s when it's told")
-    assert found_weeks == weeks, found_weeks
+def compare(found, told):
+    print(f"{found:.2f} s, and {told:.2f} s when it's told")
     assert found <= MOST_TIMES_SLOWER * told
 
 
@@ -37,4 +43,20 @@ starts = [f"{day} {time}" for day in ["Tue", "Thu"] for time in ["16:15", "18:30
 club = ["sheets: A, B, C, D"]
 for number in range(5):
     club += league(f"L{number}", 16, starts, 25)
-check(club, 2, starts, 26)
+found = seconds_for(club + league("Final", 2, starts, None), 26)
+compare(found, seconds_for(club + league("Final", 2, starts, 26), 26))
+
+# Other leagues keep a drawn club's ice, or one player, busy at every start. However long that lasts,
+# waiting it out should cost about as much as giving up once on a season that's a week too short.
+rng = random.Random(1)
+for teams, player in itertools.product([2, 3], ["", "Ann"]):
+    starts = [f"{day} 19:00" for day in rng.sample(["Mon", "Tue", "Wed", "Thu"], rng.randint(1, 3))]
+    busy_weeks = rng.randint(20, 50)
+    club = ["sheets: A, B" if player else "sheets: A"]
+    for number in range(busy_weeks * len(starts)):
+        club += league(f"L{number}", 2, starts, busy_weeks, player)
+
+    # So few teams play one game a week, and a game without the player needn't wait for her.
+    weeks = busy_weeks + (teams - 1 if player else teams * (teams - 1) // 2)
+    found = seconds_for(club + league("Waiting", teams, starts, None, player), weeks)
+    compare(found, seconds_for(club + league("Waiting", teams, starts, weeks - 1, player), None))
