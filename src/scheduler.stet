@@ -82,9 +82,14 @@ fn place_fixed_seasons(edit work: Board, leagues: [League], patience: Int, edit 
 // This always ends, because a league that keeps growing comes to weeks that are empty.
 fn place_flexible_seasons(edit work: Board, leagues: [League], patience: Int, edit rng: Rng) {
   var left = work.all_games().filter(game => work.league_of(game).can_grow)
+  var idle_rounds = 0
   loop {
-    left = placing.place(edit work, left, patience, edit rng)
+    // A league may wait a whole season for its ice, and each round is slower than the last. So the
+    // longer nothing has fitted, the sooner a round gives up.
+    waiting = left.size
+    left = placing.place(edit work, left, patience / (idle_rounds + 1).pow(2), edit rng)
     if left.is_empty() { return }
+    idle_rounds = if left.size < waiting { 0 } else { idle_rounds + 1 }
     for index, league in leagues {
       count = left.count(game => work.pairings[game].league == index)
       if count > 0 {
