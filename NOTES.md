@@ -5,6 +5,14 @@
   of a league all have the same number of byes. A league can allow more with `games per week`.
 - **How long is a season?** The spec's file doesn't give a length. A league may give `weeks`.
   Otherwise it gets as few weeks as the search can manage, even if that takes late games.
+- **Should competing leagues without `weeks` take turns?** They don't: only the longest season is made
+  as short as it can be. On 7 sheets with one start, leagues of 12, 4 and 6 teams get 13, 9 and 8
+  weeks, though the last would fit in 5 with no byes. Shortening each would mean fewer byes, but one of
+  two equal leagues could then sit out until the other had finished. Giving `weeks` forces either.
+- **Should names that nearly match be pointed out?** They aren't. "Ann Lee (skip)" isn't "Ann Lee", and
+  two names with only a space or a tab between them are one person. Such a player can be given two
+  games at once, and the only sign is that she's missing from the list of shared players. A warning
+  would catch many of these, but also real pairs, such as "Ann Lee" and "Mary Ann Lee".
 - **Should a late game be added just to even the counts?** The spec asks for even counts, and not
   for few late games. So yes, until a league's teams are within one of each other, and no further.
   If a shared player forces one team to play late often, its whole league plays late more often.

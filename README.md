@@ -18,7 +18,8 @@ blocked the games that were left over. The exit code is 1 for either, 2 for bad 
 output couldn't be written.
 
 A few leagues take about a second. A full week of 21 leagues of 16 teams takes about 10 seconds, and
-one league of 100 teams about a minute.
+one league of 100 teams up to a minute. Many leagues without `weeks` on the same ice, or a season of
+hundreds of weeks, can take 20 to 40 seconds.
 
 ## The file
 
@@ -42,7 +43,7 @@ one league of 100 teams about a minute.
 | `game length` | Hours and minutes, up to 24:00. Include any time needed between games. |
 | `start` | A weekly start time, on the 24-hour clock. `late` marks it as late, and `on` limits it to some sheets. |
 | `team` | A team's name, and then its players, if they're known, with commas between them. |
-| `weeks` | Optional, up to 1000. Without it, the season is as short as the search can make it. |
+| `weeks` | Optional, up to 1000. Without it, the season is as short as the search can make it. If several such leagues compete for ice or players, that's only so of the longest. |
 | `games per week` | Optional, up to 1000. The most that a team may play in a week, which is 1 by default. |
 
 Case, spacing, invisible characters and the style of an apostrophe or a hyphen don't matter in names,
@@ -54,8 +55,9 @@ so "Ann McKay" is "ann mc kay". The same name is the same person, or the same sh
 with a `NoDraw` that holds the reasons as data. A Draw has `games`, `weeks`, `bye_weeks` and
 `late_games`. Its weeks count from 0, and its teams and starts are positions in their league's lists.
 Asking about a league or a team that isn't there is a panic.
-`Draw.of(leagues, games)` checks a draw that was edited by hand. `club_file.parse` reads the file,
-and `report` writes the text. examples/library.stet is a whole program that uses it.
+`Draw.of(leagues, games)` checks a draw that was edited by hand, in which the games, and each game's
+two teams, may be in any order. `club_file.parse` reads the file, and `report` writes the text.
+examples/library.stet is a whole program that uses it.
 
 The search places games one at a time and evicts those in the way (src/placing.stet), and shortens
 any seasons that grew too long (src/seasons.stet). It then moves chains of games, and keeps each
@@ -78,7 +80,8 @@ proved that no Draw can be made without passing it, and that it accepts exactly 
 - When `build` says that no draw is possible, there is none. It gives at least one reason, and the
   names and numbers in each are true of one of the leagues: the player whom opponents share, the lack
   of ice, or the games and weeks of a season that's too short. No arrangement of that league's games
-  could beat the weekly limit that the reason gives.
+  could beat the weekly limit that the reason gives. The weeks that it asks for are needed, but may
+  not be enough.
 - If opponents share a player, or a league with a game to play has no ice, `build` says that no draw
   is possible. Other clubs that have no draw may only get "No draw was found".
 
@@ -89,6 +92,7 @@ proved that no Draw can be made without passing it, and that it accepts exactly 
 - That seasons without `weeks` are short and even. On 200 tiny clubs, with one such season and with
   all of them, the model can't end the longest sooner, or find a fairer draw of the same lengths. A
   few larger clubs are compared with lengths that were worked out by hand.
+- That a season without `weeks` doesn't take long to wait for ice or a player, on five timed clubs.
 - The reasons under "No draw was found". On drawn clubs, the leftover games, each reason and each
   count match a model that works from the games of the best attempt.
 - That the weekly limit of a league's ice is no higher than its starts allow, which decides whether a
