@@ -1,4 +1,5 @@
-// What the organizer provides: leagues, with their teams and their ice.
+// What the organizer provides: leagues, with their teams, their ice and their dates.
+import time { Date }
 import unicode
 
 pub const minutes_per_day = 24 * 60
@@ -20,6 +21,11 @@ pub table Day | title: Str {
   sunday      | "Sunday"
 }
 
+pub type ClubDate = Date where 2000 <= it.year <= 2099
+
+// Whole days, from the midnight that begins `first` to the one that ends `last`.
+pub data Dates { first: ClubDate, last: ClubDate } where first <= last
+
 // Sheets with the same key are the same ice, in any league.
 pub type Sheet { pub readonly name: Text, pub readonly key: Text }
 
@@ -29,6 +35,9 @@ pub fn Sheet.new(name: Str) -> Sheet { Sheet { name, key: name_key(name) } }
 pub data Start { day: Day, minute: MinuteOfDay, sheets: List<Sheet>, is_late: Bool = false }
 
 pub fn Start.minute_of_week(self) -> Int { Int(@day) * minutes_per_day + @minute }
+
+// With no list of sheets, all of them are closed.
+pub data Closure { dates: Dates, sheets: List<Sheet>? = none }
 
 // Players with the same key are one person, in any league.
 pub type Player { pub readonly name: Text, pub readonly key: Text }
@@ -53,7 +62,7 @@ fn plain_form(char: Char) -> Char {
   if unicode.category(char) is :dash_punctuation { '-' } else { char }
 }
 
-pub data Team { name: Text, players: List<Player> = [] }
+pub data Team { name: Text, players: List<Player> = [], away: List<Dates> = [] }
 
 pub fn Team.has_player(self, key: Str) -> Bool { @players.any(player => player.key == key) }
 
@@ -66,9 +75,15 @@ pub data League {
   teams: List<Team>,
   starts: List<Start>,
   game_minutes: GameMinutes,         // This includes any time that the ice needs between games.
-  weeks: SeasonWeeks? = none,        // With none, the season is as short as the search can make it.
+  weeks: SeasonWeeks? = none,        // Only playing weeks count.
   games_per_week: GamesPerWeek = 1,  // No team plays more than this in a week.
+  first_day: ClubDate? = none,       // Every league needs this, if any league has a date.
+  last_day: ClubDate? = none,
+  closures: List<Closure> = [],  // These include the whole club's.
 }
+
+// With neither `weeks` nor a last day, the season is as short as the search can make it.
+pub fn League.is_flexible(self) -> Bool { @weeks is none and @last_day is none }
 
 // Returns the number of games in the league's round robin.
 pub fn League.game_count(self) -> Int { @teams.size * (@teams.size - 1) / 2 }

@@ -1,5 +1,6 @@
 // Leagues for several modules' tests.
-import ./club { League, Player, SeasonWeeks, Sheet, Start, Team }
+import time { Date }
+import ./club { ClubDate, Dates, League, Player, SeasonWeeks, Sheet, Start, Team }
 
 // Its games take two hours and start on Monday, at 18:00, 20:00 and so on. The last start is late,
 // unless it's the only one.
@@ -22,3 +23,9 @@ pub fn league(name: Str, teams: Size, sheets: Size, starts: Size, weeks: SeasonW
 pub fn share_player(edit leagues: [League], name: Str, team: Size) {
   for edit each in leagues { each.teams[team].players.push(Player(name)) }
 }
+
+pub fn date(text: Str) -> ClubDate { Date.parse(text) else panic("a sample's date exists") }
+
+pub fn dates(first: Str, last: Str) -> Dates { Dates { first: date(first), last: date(last) } }
+
+pub fn day(text: Str) -> Dates { dates(text, text) }
