@@ -85,6 +85,13 @@ pub data League {
 // With neither `weeks` nor a last day, the season is as short as the search can make it.
 pub fn League.is_flexible(self) -> Bool { @weeks is none and @last_day is none }
 
+pub fn League.has_dates(self) -> Bool {
+  @first_day is not none
+    or @last_day is not none
+    or not @closures.is_empty()
+    or @teams.any(team => not team.away.is_empty())
+}
+
 // Returns the number of games in the league's round robin.
 pub fn League.game_count(self) -> Int { @teams.size * (@teams.size - 1) / 2 }
 

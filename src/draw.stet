@@ -1,32 +1,57 @@
 // A finished draw, and each team's counts in it.
-import ./club { League }
+import time { Date }
+import ./calendar
+import ./club { League, minutes_per_day }
 import ./validity { Game }
 
 // Only `Draw.of` makes one, so no caller can hold a draw that breaks a rule.
-pub type Draw { pub readonly leagues: List<League>, pub readonly games: List<Game> }
+pub type Draw {
+  pub readonly leagues: List<League>,
+  pub readonly games: List<Game>,
+  minutes: List<Size>,
+}
   claim validity.is_valid(@leagues, @games)
+  claim validity.are_beginnings(@leagues, @games, @minutes)
 
 // Returns none if the games break a rule. They may come from the search, or from the organizer.
 pub fn Draw.of(leagues: [League], games: [Game]) -> Draw? {
   claim (result is not none) == validity.is_valid(leagues, games)
   claim if result is some(draw) { draw.leagues == leagues and draw.games == games }
 
-  if validity.passes_check(leagues, games) { Draw { leagues, games } } else { none }
+  if not validity.passes_check(leagues, games) { return none }
+  Draw { leagues, games, minutes: try validity.beginnings(leagues, games) }
 }
 
-// Returns the length of a league's season. If the league gave none, it ends with its last game.
+// Returns the day on which one of the draw's games starts, or none if the leagues have no dates.
+pub fn Draw.date(self, game: Game) -> Date? {
+  require @games.has(game)
+  claim match result {
+    some(date) => validity.beginning(@leagues, game) is some(begins)
+      and begins
+        == calendar.day_of(date) * 24 * 60 + @leagues[game.league].starts[game.start].minute
+    none => @leagues[game.league].first_day is none
+  }
+
+  claim if @leagues[game.league].first_day is none { result is none }
+
+  if @leagues[game.league].first_day is none { return none }
+  index = @games.find(game) else panic("the game is in the draw")
+  calendar.date_of(@minutes[index] / minutes_per_day)
+}
+
+// Returns the number of playing weeks in a league's season. A flexible one ends with its last game.
 pub fn Draw.weeks(self, league: Size) -> Int {
   require league < @leagues.size
   claim every game in @games {
     if game.league == league { game.week < result }
   }
 
-  claim match @leagues[league].weeks {
+  claim match calendar.season_length(@leagues[league]) {
     some(weeks) => result == weeks
     none => result == 0 or any game in @games { game.league == league and game.week == result - 1 }
   }
 
-  if @leagues[league].weeks is some(weeks) { return weeks }
+  if calendar.fixed_weeks(@leagues[league]) is some(weeks) { return weeks }
   last = @games.filter(game => game.league == league).max_by(game => game.week) else return 0
   Int(last.week) + 1
 }

@@ -1,9 +1,10 @@
 import random
 import sim
 import tasks
-import ./club { Sheet }
+import ./club { Closure, Sheet }
 import ./club_file
 import ./clubs
+import ./samples { date, day }
 import ./scheduler
 
 const sample = """
@@ -77,4 +78,17 @@ test "there are no counts for a team or a league that the draw doesn't have" {
 test "a game of a league that isn't there is refused" {
   stray = Game { ..games()[0], league: 1, week: 9 }
   expect Draw.of(club_file.parse(sample), games() + [stray]) is none
+}
+
+test "games have dates, and a week without ice is nobody's bye" {
+  var leagues = club_file.parse(sample)
+  expect Draw.of(leagues, games())?.date(games()[0]) is none
+
+  leagues[0].first_day = date("2027-12-14")
+  leagues[0].last_day = date("2028-01-24")
+  leagues[0].closures = [Closure { dates: day("2027-12-27") }]
+  draw = Draw.of(leagues, games()) else panic("the games are valid")
+  expect games().filter_map(game => draw.date(game)).map(each => "{each}")
+    == ["2027-12-20", "2028-01-17", "2028-01-03"]
+  expect draw.weeks(0) == 5 and draw.bye_weeks(0, 1) == [1, 2, 4]
 }

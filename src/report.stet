@@ -28,7 +28,11 @@ fn games_table(built: Draw, index: Size) -> Text {
   league = built.leagues[index]
   games = built.games.filter(game => game.league == index)
   var rows: List<List<Text>> = [["Week", "Day", "Start", "Sheet", "Game"]]
-  for game in games.sorted_by(each => (each.begins(built.leagues), sheet_position(league, each))) {
+  in_order = games.sorted_by(game => {
+    (game.week, league.starts[game.start].minute_of_week(), sheet_position(league, game))
+  })
+
+  for game in in_order {
     start = league.starts[game.start]
     time = "{(start.minute / 60).zero_pad(2)}:{(start.minute % 60).zero_pad(2)}"
     rows.push([

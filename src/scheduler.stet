@@ -63,7 +63,9 @@ pub fn build(leagues: [League], options: Options = Options {}) -> Draw fails NoD
   seasons.shorten(edit work, first_lengths, options.effort * shortening_steps_per_effort, edit rng)
   balancing.balance(edit work, options.effort * balancing_tries_per_effort, edit rng)
 
-  in_order = work.games().sorted_by(game => game.begins(leagues))
+  games = work.games()
+  minutes = validity.beginnings(leagues, games) else panic("the search keeps to playing weeks")
+  in_order = work.all_games().sorted_by(game => minutes[game]).map(game => games[game])
   Draw.of(leagues, in_order) else panic("the search placed games that break a rule")
 }
 

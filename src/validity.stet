@@ -1,13 +1,22 @@
 // The rules of a valid draw, and the check that applies them. Nothing here depends on the search.
+import ./calendar
 import ./club { League, Sheet, Team, minutes_per_week }
 
 // `league` is a position in the list of leagues, and the teams and `start` are positions in that
-// league's lists. Either team may be `first`. Weeks count from 0, and every league's season begins
-// in the same week.
+// league's lists. Either team may be `first`. `week` counts its own league's playing weeks, from 0.
 pub data Game { league: Size, first: Size, second: Size, week: u32, start: Size, sheet: Sheet }
 
 pub fn Game.has_team(self, league: Int, team: Int) -> Bool {
   @league == league and (@first == team or @second == team)
+}
+
+// Returns the minute of the calendar at which the game begins, or none if its league has no such
+// week or start.
+pub spec fn beginning(leagues: [League], game: Game) -> Int? {
+  league = try leagues.get(game.league)
+  start = try league.starts.get(game.start)
+  if league.first_day is none { return calendar.minute_in(game.week, start) }
+  calendar.minute_in(try calendar.playing_weeks(league).get(game.week), start)
 }
 
 // The game is between two teams of a league, at one of its start times, on a sheet that it has
@@ -20,6 +29,27 @@ pub spec fn is_offered(leagues: [League], game: Game) -> Bool {
     and game.first != game.second
     and (any sheet in start.sheets { sheet.key == game.sheet.key })
     and (if league.weeks is some(weeks) { game.week < weeks })
+    and beginning(leagues, game) is not none
+}
+
+pub spec fn keeps_to_the_calendar(leagues: [League], game: Game) -> Bool {
+  league = leagues.get(game.league) else return false
+  first = league.teams.get(game.first) else return false
+  second = league.teams.get(game.second) else return false
+  begins = beginning(leagues, game) else return false
+  calendar.is_open(league, begins, game.sheet.key)
+    and not calendar.is_away(league, begins, first)
+    and not calendar.is_away(league, begins, second)
+}
+
+// A league without a first day can't be compared with dates, whether they're its own or another's.
+pub spec fn lacks_first_day(leagues: [League], league: League) -> Bool {
+  league.first_day is none and any other in leagues {
+    other.first_day is not none
+      or other.last_day is not none
+      or other.closures.size > 0
+      or any team in other.teams { team.away.size > 0 }
+  }
 }
 
 pub spec fn involves(game: Game, league: Int, team: Int) -> Bool {
@@ -38,11 +68,10 @@ pub spec fn games_in_week(games: [Game], league: Int, team: Int, week: Int) -> I
   games.count(game => game.week == week and involves(game, league, team))
 }
 
-// Says whether the game is being played in that minute, counted from the season's first Monday.
+// Says whether the game is being played in that minute of the calendar.
 pub spec fn is_on_ice(leagues: [League], game: Game, minute: Int) -> Bool {
   league = leagues.get(game.league) else return false
-  start = league.starts.get(game.start) else return false
-  begins = ((Int(game.week) * 7 + Int(start.day)) * 24) * 60 + start.minute
+  begins = beginning(leagues, game) else return false
   begins <= minute < begins + league.game_minutes
 }
 
@@ -93,7 +122,9 @@ pub spec fn is_within_weekly_limit(leagues: [League], games: [Game], game: Game)
 }
 
 pub spec fn is_valid(leagues: [League], games: [Game]) -> Bool {
-  (every game in games { is_offered(leagues, game) })
+  (every league in leagues { not lacks_first_day(leagues, league) })
+    and (every game in games { is_offered(leagues, game) })
+    and (every game in games { keeps_to_the_calendar(leagues, game) })
     and is_round_robin(leagues, games)
     and (every game in games { is_within_weekly_limit(leagues, games, game) })
     and (every game in games { has_nobody_on_both_sides(leagues, game) })
@@ -106,14 +137,52 @@ pub spec fn is_valid(leagues: [League], games: [Game]) -> Bool {
 pub fn passes_check(leagues: [League], games: [Game]) -> Bool {
   claim result == is_valid(leagues, games)
 
-  games.all(game => check_offered(leagues, game))
+  minutes = beginnings(leagues, games) else return false
+  (leagues.all(league => league.first_day is not none) or not leagues.any(each => each.has_dates()))
+    and games.all(game => check_offered(leagues, game))
+    and check_calendar(leagues, games, minutes)
     and check_round_robin(leagues, games)
     and games.all(game => check_weekly_limit(leagues, games, game))
     and games.all(game => check_sides(leagues, game))
-    and check_clashes(leagues, games)
+    and check_clashes(leagues, games, minutes)
+}
+
+pub spec fn are_beginnings(leagues: [League], games: [Game], minutes: [Size]) -> Bool {
+  minutes.size == games.size and every i in 0..games.size {
+    beginning(leagues, games[i]) is some(begins) and begins == minutes[i]
+  }
+}
+
+// Returns the minute at which each game begins, or none if one has no such league, week or start.
+pub fn beginnings(leagues: [League], games: [Game]) -> List<Size>? {
+  claim match result {
+    some(minutes) => are_beginnings(leagues, games, minutes)
+    none => any game in games { beginning(leagues, game) is none }
+  }
+
+  count = Int(games.max_by(game => game.week)?.week else 0) + 1
+  weeks = leagues.map(league => {
+    calendar.first_playing_weeks(league, if league.first_day is none { 0 } else { count })
+  })
+
+  var minutes = List<Size>()
+  for game in games {
+    league = try leagues.get(game.league)
+    start = try league.starts.get(game.start)
+    week = if league.first_day is none {
+      Int(game.week)
+    } else {
+      try weeks[game.league].get(game.week)
+    }
+
+    minutes.push(week * minutes_per_week + start.minute_of_week())
+  }
+
+  minutes
 }
 
 fn check_offered(leagues: [League], game: Game) -> Bool {
+  proved require beginning(leagues, game) is not none
   claim result == is_offered(leagues, game)
 
   league = leagues.get(game.league) else return false
@@ -122,6 +191,23 @@ fn check_offered(leagues: [League], game: Game) -> Bool {
   max(game.first, game.second) < league.teams.size
     and game.first != game.second
     and start.sheets.any(sheet => sheet.key == game.sheet.key)
+}
+
+fn check_calendar(leagues: [League], games: [Game], minutes: [Size]) -> Bool {
+  proved require every game in games { is_offered(leagues, game) }
+  proved require are_beginnings(leagues, games, minutes)
+  claim result == every game in games { keeps_to_the_calendar(leagues, game) }
+
+  for index, game in games {
+    (league, begins) = (leagues[game.league], minutes[index])
+    if not calendar.check_open(league, begins, game.sheet.key)
+        or calendar.check_away(league, begins, league.teams[game.first])
+        or calendar.check_away(league, begins, league.teams[game.second]) {
+      return false
+    }
+  }
+
+  true
 }
 
 fn check_round_robin(leagues: [League], games: [Game]) -> Bool {
@@ -166,27 +252,30 @@ fn check_sides(leagues: [League], game: Game) -> Bool {
   not share_player(leagues, game.league, game.first, game.league, game.second)
 }
 
-fn check_clashes(leagues: [League], games: [Game]) -> Bool {
+fn check_clashes(leagues: [League], games: [Game], minutes: [Size]) -> Bool {
   proved require every game in games { is_offered(leagues, game) }
+  proved require are_beginnings(leagues, games, minutes)
   claim result == every i in 0..games.size {
     every j in 0..i { can_both_be_played(leagues, games[i], games[j]) }
   }
 
   for i in 0..games.size {
     for j in 0..i {
-      if clash(leagues, games[i], games[j]) { return false }
+      if clash(leagues, games[i], minutes[i], games[j], minutes[j]) { return false }
     }
   }
 
   true
 }
 
-fn clash(leagues: [League], a: Game, b: Game) -> Bool {
+fn clash(leagues: [League], a: Game, a_begins: Size, b: Game, b_begins: Size) -> Bool {
   proved require is_offered(leagues, a), is_offered(leagues, b)
+  proved require beginning(leagues, a) == a_begins, beginning(leagues, b) == b_begins
   claim result == not can_both_be_played(leagues, a, b)
 
-  later = max(a.begins(leagues), b.begins(leagues))
-  if later >= min(a.ends(leagues), b.ends(leagues)) { return false }
+  later = max(a_begins, b_begins)
+  if later >= a_begins + leagues[a.league].game_minutes { return false }
+  if later >= b_begins + leagues[b.league].game_minutes { return false }
 
   prove is_on_ice(leagues, a, later) and is_on_ice(leagues, b, later)
   a.sheet.key == b.sheet.key
@@ -211,9 +300,8 @@ fn share_player(leagues: [League], league_a: Size, a: Size, league_b: Size, b: S
   false
 }
 
-// Returns the minute at which the game begins, counted from the season's first Monday.
+// Returns the minute at which the game begins. For many games with dates, `beginnings` is faster.
 pub fn Game.begins(self, leagues: [League]) -> Int {
-  Int(@week) * minutes_per_week + leagues[@league].starts[@start].minute_of_week()
+  minutes = beginnings(leagues, [self]) else panic("the game's league has its week and its start")
+  minutes[0]
 }
-
-fn Game.ends(self, leagues: [League]) -> Int { @begins(leagues) + leagues[@league].game_minutes }

@@ -1,4 +1,6 @@
+import ./club { Closure }
 import ./club_file
+import ./samples { date, day }
 
 // Ann plays for Rocks and for Owls.
 const sample = """
@@ -79,4 +81,64 @@ test "a team plays twice in a week only if its league allows it, and never twice
 
 test "nobody may be on both sides of a game" {
   expect not passes_check(club_file.parse(sample.replace("Cy", "Ann")), valid_games())
+}
+
+// Open plays on 4 and 11 October, and on Sunday the 24th until 1:30. Night plays on 6 December.
+fn dated() -> List<League> {
+  club_file.parse(sample).map(league => League { ..league, first_day: date("2027-10-04") })
+}
+
+test "no minute of a game may be on a closed sheet" {
+  (closed, sheet, passes) =
+    each(("2027-10-25", "A", false), ("2027-10-25", "B", true), ("2027-10-23", "A", true))
+  var leagues = dated()
+  leagues[0].closures = [Closure { dates: day(closed), sheets: [Sheet(sheet)] }]
+  expect passes_check(leagues, valid_games()) == passes
+}
+
+test "no minute of a game may be while either team is away" {
+  (team, passes) = each((0, true), (1, false), (2, false))
+  var leagues = dated()
+  leagues[0].teams[team].away = [day(each("2027-10-24", "2027-10-25"))]
+  expect passes_check(leagues, valid_games()) == passes
+}
+
+test "a game has to start within its league's days" {
+  var leagues = dated()
+  leagues[0].last_day = date("2027-10-24")
+  expect passes_check(leagues, valid_games())
+  leagues[0].last_day = date(each("2027-10-23", "2027-10-17"))
+  expect not passes_check(leagues, valid_games())
+
+  leagues = dated()
+  leagues[0].first_day = date("2027-10-05")
+  expect not passes_check(leagues, valid_games())
+}
+
+test "games clash by their dates, and not by the numbers of their weeks" {
+  var leagues = dated(), games = valid_games()
+  games[3].week = 0
+  expect not passes_check(leagues, games)
+  leagues[1].first_day = date("2027-10-18")
+  expect passes_check(leagues, games)
+  leagues[0].closures = [Closure { dates: samples.dates("2027-10-11", "2027-10-17") }]
+  expect not passes_check(leagues, games)
+}
+
+test "a week that's too late to have a date is refused" {
+  var games = valid_games()
+  games[3].week = 4_000_000_000
+  expect passes_check(club_file.parse(sample), games) and not passes_check(dated(), games)
+}
+
+test "if any league has a date, all need a first day" {
+  var leagues = club_file.parse(sample)
+  match each(0..4) {
+    0 => leagues[1].first_day = date("2027-10-04")
+    1 => leagues[1].last_day = date("2027-10-04")
+    2 => leagues[1].closures = [Closure { dates: day("2027-10-04") }]
+    else => leagues[1].teams[0].away = [day("2027-10-04")]
+  }
+
+  expect not passes_check(leagues, valid_games())
 }
