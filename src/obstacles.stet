@@ -1,6 +1,7 @@
 // Reasons that no draw exists, which can be seen without a search.
 part proofs/obstacles
 
+import ./calendar
 import ./capacity { WeeklyLimit, weekly_limit }
 import ./club { League, Team }
 import ./validity { Game }
@@ -9,13 +10,14 @@ pub type Obstacle =
   | opponents_share_player(league: Text, first: Text, second: Text, player: Text)
   | no_ice(league: Text)
   | season_too_short(league: Text, Shortfall)
+  | no_first_day(league: Text)  // The file refuses this, so only a caller of the library gets it.
 
 pub data Shortfall { games: Int, weeks: Int, fewest_weeks: Int, limit: WeeklyLimit }
 
 // Returns every such obstacle. If there's none, a draw may still be impossible.
 pub fn find(leagues: [League]) -> List<Obstacle> {
   claim every obstacle in result {
-    any league in leagues { is_true_of(league, obstacle) }
+    any league in leagues { is_true_of(leagues, league, obstacle) }
   }
 
   claim if result.is_empty() {
@@ -23,16 +25,21 @@ pub fn find(leagues: [League]) -> List<Obstacle> {
   }
 
   var found = List<Obstacle>()
+  has_dates = leagues.any(league => league.has_dates())
   for league in leagues {
     found.append(shared_by_opponents(league))
-    if lack_of_room(league) is some(obstacle) { found.push(obstacle) }
+    if has_dates and league.first_day is none {
+      found.push(:no_first_day(league.name))
+    } else if lack_of_room(league) is some(obstacle) {
+      found.push(obstacle)
+    }
   }
 
   found
 }
 
 fn shared_by_opponents(league: League) -> List<Obstacle> {
-  claim every obstacle in result { is_true_of(league, obstacle) }
+  claim every obstacle in result { is_true_alone(league, obstacle) }
   claim if result.is_empty() { has_separate_rosters(league) }
 
   var found = List<Obstacle>()
@@ -50,14 +57,14 @@ fn shared_by_opponents(league: League) -> List<Obstacle> {
 }
 
 fn lack_of_room(league: League) -> Obstacle? {
-  claim if result is some(obstacle) { is_true_of(league, obstacle) }
+  claim if result is some(obstacle) { is_true_alone(league, obstacle) }
   claim if result is none { league.teams.size < 2 or capacity.has_ice(league) }
-  claim if result is none and league.weeks is some(weeks) {
+  claim if result is none and calendar.season_length(league) is some(weeks) {
     league.game_count() == 0 or league.game_count() <= weeks * weekly_limit(league).games
   }
 
   needed = fewest_weeks(league) else return :no_ice(league.name)
-  weeks = try league.weeks
+  weeks = try calendar.fixed_weeks(league)
   if weeks >= needed { return none }
   games = league.game_count()
   limit = weekly_limit(league)
@@ -72,7 +79,15 @@ pub fn fewest_weeks(league: League) -> Int? {
 }
 
 // Every name and number in the obstacle is right for this league.
-pub spec fn is_true_of(league: League, obstacle: Obstacle) -> Bool {
+pub spec fn is_true_of(leagues: [League], league: League, obstacle: Obstacle) -> Bool {
+  is_true_alone(league, obstacle)
+    or (obstacle is :no_first_day(name)
+      and name == league.name
+      and validity.lacks_first_day(leagues, league))
+}
+
+// The obstacle is true of this league, whatever the others are.
+spec fn is_true_alone(league: League, obstacle: Obstacle) -> Bool {
   match obstacle {
     :opponents_share_player(name, first, second, player) => name == league.name
       and any b in 0..league.teams.size {
@@ -84,6 +99,7 @@ pub spec fn is_true_of(league: League, obstacle: Obstacle) -> Bool {
       }
     :no_ice(name) => name == league.name and league.teams.size >= 2 and not capacity.has_ice(league)
     :season_too_short(name, shortfall) => name == league.name and falls_short(league, shortfall)
+    :no_first_day(_) => false
   }
 }
 
@@ -95,7 +111,7 @@ spec fn is_on_both(first: Team, second: Team, name: Text) -> Bool {
 
 spec fn falls_short(league: League, shortfall: Shortfall) -> Bool {
   limit = shortfall.limit
-  (league.weeks is some(weeks) and weeks == shortfall.weeks)
+  (calendar.season_length(league) is some(weeks) and weeks == shortfall.weeks)
     and shortfall.games == league.teams.size * (league.teams.size - 1) / 2
     and capacity.is_limit_of(league, limit)
     and limit.games > 0
@@ -127,7 +143,7 @@ pub proof fn an_obstacle_rules_out_a_draw(
   league: Int,
   obstacle: Obstacle,
 ) {
-  require 0 <= league < leagues.size, is_true_of(leagues[league], obstacle)
+  require 0 <= league < leagues.size, is_true_of(leagues, leagues[league], obstacle)
   claim not validity.is_valid(leagues, games)
 
   if validity.is_valid(leagues, games) {
@@ -137,6 +153,7 @@ pub proof fn an_obstacle_rules_out_a_draw(
       :season_too_short(_, shortfall) => {
         a_draw_needs_weeks(leagues, games, league, shortfall.weeks, shortfall.limit)
       }
+      :no_first_day(_) => {}
     }
   }
 }

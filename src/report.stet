@@ -97,6 +97,7 @@ fn explain_obstacle(obstacle: Obstacle) -> Text {
       "{league}: {first} and {second} have to meet, but {player} plays for both."
     :no_ice(league) => "{league}: there's no start time with a sheet to play on."
     :season_too_short(league, shortfall) => "{league}: {explain_shortfall(shortfall)}"
+    :no_first_day(league) => "{league}: it needs a first day, as the club has dates."
   }
 }
 

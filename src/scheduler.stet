@@ -38,7 +38,7 @@ pub fn build(leagues: [League], options: Options = Options {}) -> Draw fails NoD
 
   claim if fails :impossible(reasons) {
     reasons.size > 0 and every reason in reasons {
-      any league in leagues { obstacles.is_true_of(league, reason) }
+      any league in leagues { obstacles.is_true_of(leagues, league, reason) }
     }
   }
 
@@ -48,7 +48,7 @@ pub fn build(leagues: [League], options: Options = Options {}) -> Draw fails NoD
   found = obstacles.find(leagues)
   if not found.is_empty() {
     prove every games: List<Game> { not validity.is_valid(leagues, games) } by {
-      index = leagues.find_where(league => obstacles.is_true_of(league, found[0])) else 0
+      index = leagues.find_where(league => obstacles.is_true_of(leagues, league, found[0])) else 0
       obstacles.an_obstacle_rules_out_a_draw(leagues, games, index, found[0])
     }
 

@@ -26,7 +26,7 @@ proof fn a_draw_needs_weeks(
   limit: WeeklyLimit,
 ) {
   require 0 <= league < leagues.size, validity.is_valid(leagues, games)
-  require leagues[league].weeks is some(given) and given == weeks
+  require calendar.season_length(leagues[league]) is some(given) and given == weeks
   require capacity.is_limit_of(leagues[league], limit)
   claim leagues[league].teams.size * (leagues[league].teams.size - 1) <= 2 * weeks * limit.games
 
