@@ -47,8 +47,11 @@ fn improve(edit board: Board, goal: Goal, patience: Int, edit rng: Rng) {
 fn try_moves(edit board: Board, edit moves: List<Move>, edit prices: [Int], edit rng: Rng) -> Bool {
   game = rng.below(board.pairings.size)
   from = board.spot_of(game)
-  week = if rng.chance(0.5) { from.week } else { rng.below(board.league_of(game).weeks) }
-  start = rng.choice(board.league_of(game).starts) else panic("a placed game has a start")
+  league = board.league_of(game)
+  week = if rng.chance(0.5) { from.week } else { league.weeks[rng.below(league.weeks.size)] }
+  start = rng.choice(league.starts) else panic("a placed game has a start")
+  if not board.can_play(game, week, start) { return false }
+
   var weeks: List<Int> = if week == from.week { [week] } else { [from.week, week] }
   moves.push(Move { game, from })
   board.lift(game)
@@ -83,8 +86,8 @@ fn gentlest_opening(
   was_late = board.starts[move.from.start].is_late
   var lowest = Lowest(), best: Opening? = none
   for week in weeks {
-    if week >= league.weeks { continue }
     for start in league.starts {
+      if not board.can_play(move.game, week, start) { continue }
       opening = board.opening(move.game, week, start, prices, edit rng)
       price = 2 * opening.price + Int(board.starts[start].is_late != was_late)
       if opening.price < pinned and lowest.offer(price, edit rng) { best = opening }

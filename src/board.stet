@@ -1,7 +1,10 @@
 // The search's working copy of a draw. Games may be missing from it, but those that are on it never
 // clash. Teams, starts and sheets are numbered across all leagues, so that lookups are quick.
+// Weeks and days are the calendar's, counted from the Monday of the earliest first day, so a
+// league's own playing weeks only matter for its byes and for the games that come off the board.
 import random { Rng }
-import ./club { League, Sheet, Team, minutes_per_week }
+import ./calendar
+import ./club { League, Sheet, Team, minutes_per_day, minutes_per_week }
 import ./lowest
 import ./validity { Game }
 
@@ -28,10 +31,15 @@ pub data StartEntry {
 // A start whose games are on the ice at the same time as another's, if they're this much later.
 pub data Overlap { start: Int, weeks_later: Int }
 
+// A start in one week: the sheets that are open to its league, the teams that are away, and its
+// games.
+pub data Slot { sheets: List<Int>, away: List<Int>, games: List<Int> = [] }
+
 pub data LeagueEntry {
   teams: List<Int>,
   starts: List<Int>,
-  weeks: Int,
+  weeks: List<Int> = [],  // Its season's playing weeks.
+  end: Int = 0,           // Its games start before this day.
   can_grow: Bool,
   games_per_week: Int,
 }
@@ -41,17 +49,24 @@ pub type Board {
   pub readonly teams: List<TeamEntry> = [],
   pub readonly starts: List<StartEntry> = [],
   pub readonly pairings: List<Pairing> = [],
-  pub readonly spots: List<Spot?> = [],                 // One for each game.
+  pub readonly spots: List<Spot?> = [],  // One for each game.
   pub readonly team_games: List<List<List<Int>>> = [],  // By team, and then by week.
-  start_games: List<List<List<Int>>> = [],              // By start, and then by week.
+  pub readonly slots: List<List<Slot>> = [],  // By start, and then by week, to the season's end.
+  given: List<League>,
+  first_week: Int,  // The week of src/calendar.stet that's week 0 here.
   sheets: List<Sheet> = [],
   is_linked: List<List<Bool>> = [],  // Two teams are linked if they can't play at the same time.
 }
 
 // Returns a board with no game placed. `weeks` has the length of each league's season.
 pub fn Board.new(leagues: [League], weeks: [Int]) -> Board {
-  var board = Board {}
-  for index, league in leagues { board.add_league(league, weeks[index]) }
+  first_day = leagues.filter_map(league => league.first_day).map(calendar.day_of).min() else 0
+  var board = Board { given: leagues, first_week: first_day / 7 }
+  for index, league in leagues {
+    board.add_league(league)
+    board.lay_out(index, board.end_after(index, weeks[index]))
+  }
+
   for start in 0..board.starts.size {
     board.starts[start].overlaps = overlaps_of(board.starts[start], board.starts)
   }
@@ -60,7 +75,7 @@ pub fn Board.new(leagues: [League], weeks: [Int]) -> Board {
   board
 }
 
-fn Board.add_league(edit self, league: League, weeks: Int) {
+fn Board.add_league(edit self, league: League) {
   first_team = @teams.size
   for index in 0..league.teams.size {
     for other in first_team..@teams.size {
@@ -69,7 +84,7 @@ fn Board.add_league(edit self, league: League, weeks: Int) {
     }
 
     @teams.push(TeamEntry { league: @leagues.size, index })
-    @team_games.push(List.filled(weeks, List<Int>()))
+    @team_games.push([])
   }
 
   var starts = List<Int>()
@@ -80,38 +95,81 @@ fn Board.add_league(edit self, league: League, weeks: Int) {
     sheets = start.sheets.map(sheet => @sheet_number(sheet))
     starts.push(@starts.size)
     @starts.push(StartEntry { index, begins, ends, is_late: start.is_late, sheets })
-    @start_games.push(List.filled(weeks, List<Int>()))
+    @slots.push([])
   }
 
-  can_grow = league.weeks is none
+  can_grow = league.is_flexible()
   teams = List.filled_by(league.teams.size, index => first_team + index)
-  @leagues.push(LeagueEntry {
-    teams,
-    starts,
-    weeks,
-    can_grow,
-    games_per_week: league.games_per_week,
-  })
+  @leagues.push(LeagueEntry { teams, starts, can_grow, games_per_week: league.games_per_week })
+}
+
+// Returns the Monday that follows this many of the league's playing weeks.
+pub fn Board.end_after(self, league: Int, weeks: Size) -> Int {
+  if @given[league].first_day is none { return weeks * 7 }
+  last = calendar.first_playing_weeks(@given[league], weeks).last() else return 0
+  (last + 1 - @first_week) * 7
 }
 
 // Lifts any games that are in the weeks that it removes.
 pub fn Board.set_weeks(edit self, league: Int, weeks: Size) {
   require @leagues[league].can_grow
 
+  end = @end_after(league, weeks)
   for game in 0..@pairings.size {
-    if @pairings[game].league == league and @spots[game] is some(spot) and spot.week >= weeks {
+    if @pairings[game].league == league and @spots[game] is some(spot) and spot.week * 7 >= end {
       @lift(game)
     }
   }
 
-  @leagues[league].weeks = weeks
-  for start in @leagues[league].starts { resize(edit @start_games[start], weeks) }
-  for team in @leagues[league].teams { resize(edit @team_games[team], weeks) }
+  @lay_out(league, end)
 }
 
-fn resize(edit games_by_week: List<List<Int>>, weeks: Size) {
-  games_by_week.truncate(weeks)
-  games_by_week.grow_to(weeks, [])
+// Gives the league a slot for each of its starts before that day, and no others.
+fn Board.lay_out(edit self, league: Int, end: Int) {
+  (starts, weeks) = (@leagues[league].starts, end.ceil_div(7))
+  for start in starts {
+    count = (end - @starts[start].begins / minutes_per_day).ceil_div(7)
+    @slots[start].truncate(count)
+    for week in @slots[start].size..count { @slots[start].push(@new_slot(league, week, start)) }
+  }
+
+  for team in @leagues[league].teams {
+    @team_games[team].truncate(weeks)
+    @team_games[team].grow_to(weeks, [])
+  }
+
+  @leagues[league].end = end
+  @leagues[league].weeks =
+    List.filled_by(weeks, week => week).filter(week => starts.any(start => @is_open(week, start)))
+}
+
+fn Board.new_slot(self, league: Int, week: Int, start: Int) -> Slot {
+  given = @given[league]
+  begins = (@first_week + week) * minutes_per_week + @starts[start].begins
+  Slot {
+    sheets: @starts[start].sheets.filter(
+      sheet => calendar.check_open(given, begins, @sheets[sheet].key)
+    ),
+    away: @leagues[league].teams.filter(
+      team => calendar.check_away(given, begins, given.teams[@teams[team].index])
+    ),
+  }
+}
+
+pub fn Board.is_open(self, week: Int, start: Int) -> Bool {
+  @slots[start].get(week) is some(slot) and not slot.sheets.is_empty()
+}
+
+// Says whether the calendar allows the game then, whatever other games are on the board.
+pub fn Board.can_play(self, game: Int, week: Int, start: Int) -> Bool {
+  pairing = @pairings[game]
+  @is_open(week, start)
+    and not @slots[start][week].away.any(team => team == pairing.first or team == pairing.second)
+}
+
+pub fn Board.can_ever_play(self, game: Int) -> Bool {
+  league = @league_of(game)
+  league.weeks.any(week => league.starts.any(start => @can_play(game, week, start)))
 }
 
 pub fn Board.all_games(self) -> List<Int> { List.filled_by(@pairings.size, game => game) }
@@ -145,10 +203,11 @@ fn links_between(teams: [Team]) -> List<List<Bool>> {
   })
 }
 
-// A slot is a week and a start. Returns the number of them that the game's league has.
+// Returns the number of slots in the playing weeks of the game's league, even those that are
+// closed.
 pub fn Board.slot_count(self, game: Int) -> Int {
   league = @league_of(game)
-  league.weeks * league.starts.size
+  league.weeks.size * league.starts.size
 }
 
 pub fn Board.spot_of(self, game: Int) -> Spot { @spots[game] else panic("the game is placed") }
@@ -159,7 +218,7 @@ pub fn Board.place(edit self, game: Int, spot: Spot) {
 
   pairing = @pairings[game]
   @spots[game] = spot
-  @start_games[spot.start][spot.week].push(game)
+  @slots[spot.start][spot.week].games.push(game)
   for team in [pairing.first, pairing.second] { @team_games[team][spot.week].push(game) }
 }
 
@@ -167,7 +226,7 @@ pub fn Board.lift(edit self, game: Int) {
   spot = @spot_of(game)
   pairing = @pairings[game]
   @spots[game] = none
-  @start_games[spot.start][spot.week].retain(other => other != game)
+  @slots[spot.start][spot.week].games.retain(other => other != game)
   for team in [pairing.first, pairing.second] {
     @team_games[team][spot.week].retain(other => other != game)
   }
@@ -184,13 +243,13 @@ pub fn Board.restore(edit self, spots: [Spot?]) {
 // Visits each game that's on the ice at some time during a game with this week and start.
 pub fn Board.each_overlapping(self, week: Int, start: Int, visit: fn(Int)) {
   for overlap in @starts[start].overlaps {
-    games = @start_games[overlap.start].get(week + overlap.weeks_later) else continue
-    for game in games { visit(game) }
+    slot = @slots[overlap.start].get(week + overlap.weeks_later) else continue
+    for game in slot.games { visit(game) }
   }
 }
 
 // Returns the cheapest way to fit a lifted game in at this week and start, where `prices` has the
-// price of evicting each game. Ties are broken at random.
+// price of evicting each game. Ties are broken at random. The calendar has to allow the game then.
 pub fn Board.opening(
   self,
   game: Int,
@@ -218,7 +277,7 @@ pub fn Board.opening(
     if not evicted.has(other) { sheet_prices[@spot_of(other).sheet] += prices[other] }
   })
 
-  sheet = lowest.pick(@starts[start].sheets, each => sheet_prices[each], edit rng)
+  sheet = lowest.pick(@slots[start][week].sheets, each => sheet_prices[each], edit rng)
   @each_overlapping(week, start, other => {
     if @spot_of(other).sheet == sheet { evicted.push_unique(other) }
   })
@@ -248,11 +307,12 @@ pub fn Board.games(self) -> List<Game> {
   var games = List<Game>()
   for game, pairing in @pairings {
     spot = @spots[game] else continue
+    week = @league_of(game).weeks.find(spot.week) else panic("games are in playing weeks")
     games.push(Game {
       league: pairing.league,
       first: @teams[pairing.first].index,
       second: @teams[pairing.second].index,
-      week: u32(spot.week),
+      week: u32(week),
       start: @starts[spot.start].index,
       sheet: @sheets[spot.sheet],
     })

@@ -1,6 +1,7 @@
 // Draws tiny clubs at random, for the tests that compare the library with src/model.tests.
 import random { Rng }
-import ./club { Day, League, Player, SeasonWeeks, Sheet, Start, Team }
+import time { Date }
+import ./club { Closure, Dates, Day, League, Player, SeasonWeeks, Sheet, Start, Team }
 import ./obstacles
 
 // Some of these overlap, some just touch, and the last runs into the next week.
@@ -73,4 +74,51 @@ pub fn crowded(seed: Int) -> List<League> {
     weeks: SeasonWeeks = (obstacles.fewest_weeks(league) else 1) + rng.below(2)
     League { ..league, weeks: if rng.chance(0.9) { weeks } else { none } }
   })
+}
+
+// These are near the end of 2027, when tiny clubs' seasons are. Most are a Sunday or a Monday.
+fn random_date(weeks: Int, edit rng: Rng) -> Date {
+  monday = Date.of(2027, 12, 13) else panic("it exists")
+  monday.plus_days(7 * rng.below(weeks) + [0, 0, -1, -1, 1, 3][rng.below(6)])
+    else panic("it exists")
+}
+
+fn random_dates(edit rng: Rng) -> Dates {
+  first = random_date(5, edit rng)
+  Dates { first, last: first.plus_days([0, 0, 1, 6, 8][rng.below(5)]) else panic("it exists") }
+}
+
+fn random_closure(edit rng: Rng) -> Closure {
+  dates = random_dates(edit rng)
+  if rng.chance(0.5) { return Closure { dates } }
+  Closure { dates, sheets: [Sheet(if rng.chance(0.5) { "A" } else { "b" })] }
+}
+
+// Gives each league its own first day, and adds closures and absences. Some `weeks` become a last
+// day.
+pub fn dated(take leagues: List<League>, seed: Int) -> List<League> {
+  var rng = random.stream(seed, 2)
+  for_everyone = List.filled_by(rng.below(3), _ => random_closure(edit rng))
+  for edit league in leagues {
+    first_day = random_date(3, edit rng)
+    league.first_day = first_day
+    league.closures = for_everyone + List.filled_by(rng.below(2), _ => random_closure(edit rng))
+    for edit team in league.teams {
+      if rng.chance(0.3) {
+        team.away = List.filled_by(rng.between(1, 2), _ => random_dates(edit rng))
+      }
+    }
+
+    if league.weeks is some(weeks) and rng.chance(0.4) {
+      league.last_day = first_day.plus_days(7 * weeks + rng.between(-1, 1)) else panic("it exists")
+      league.weeks = none
+    }
+  }
+
+  leagues
+}
+
+// Half of these are on the hour.
+pub fn with_dates(seed: Int) -> List<League> {
+  dated(if seed % 2 == 0 { on_the_hour(seed) } else { to_the_minute(seed) }, seed)
 }

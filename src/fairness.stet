@@ -60,7 +60,9 @@ fn Load.gap_to(self, other: Load) -> Int {
 
 fn load_of(board: Board, team: Int) -> Load {
   var load = Load {}, run = 0
-  for games in board.team_games[team] {
+  games_by_week = board.team_games[team]
+  for week in board.leagues[board.teams[team].league].weeks {
+    games = games_by_week[week]
     if games.is_empty() {
       load.byes += 1
       run += 1

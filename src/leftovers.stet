@@ -18,7 +18,7 @@ pub fn explain(leagues: [League], board: Board, game: Int) -> Leftover {
   pairing = board.pairings[game]
   league = board.leagues[pairing.league]
   var counts = Map<Reason, Int>()
-  for week in 0..league.weeks {
+  for week in league.weeks {
     for start in league.starts {
       for reason in reasons_at(leagues, board, game, week, start) { counts.increment(reason) }
     }

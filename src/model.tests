@@ -1,12 +1,12 @@
 // Compares the library with a model that tries every possible draw of a tiny club. The model
 // follows SPEC.md and NOTES.md, and calls none of the library's logic.
-import ./club { League, Sheet, Start, Team }
+import time { Date }
+import ./club { Dates, League, Sheet, Start, Team }
 import ./clubs
 import ./draw { Draw }
 import ./scheduler { Options, build }
 
-// `minutes` has the first and last minutes of the season that the game takes. Teams count as people
-// too.
+// `minutes` has the first and last minutes that the game takes. Teams count as people too.
 pub data Booking {
   teams: List<Text>,
   people: List<Text>,
@@ -16,12 +16,63 @@ pub data Booking {
   is_late: Bool,
 }
 
-pub fn season(league: League) -> Int { league.weeks else panic("these leagues have a length") }
+fn plus(date: Date, days: Int) -> Date { date.plus_days(days) else panic("it's near the present") }
+
+// A game is at most a day long, so it's only on the days of its first and last minutes.
+fn is_during(league: League, date: Date, start: Start, dates: Dates) -> Bool {
+  days = [date, plus(date, (start.minute + league.game_minutes - 1) / (24 * 60))]
+  days.any(day => dates.first <= day and day <= dates.last)
+}
+
+fn open_on(league: League, date: Date, start: Start) -> List<Sheet> {
+  if league.first_day is some(first) and date < first { return [] }
+  if league.last_day is some(last) and last < date { return [] }
+  closures = league.closures.filter(closure => is_during(league, date, start, closure.dates))
+  closed = closures.flat_map(closure => closure.sheets else start.sheets)
+  start.sheets.filter(sheet => not closed.any(other => other.name.equals_no_case_ascii(sheet.name)))
+}
+
+// Returns the Mondays of the first playing weeks. Without dates, any week will do for the first.
+pub fn mondays(league: League, count: Int) -> List<Date> {
+  first =
+    league.first_day else return List.filled_by(count, week => Date.from_day_number(4 + 7 * week))
+  var found = List<Date>(), monday = first.monday()
+  while found.size < count and league.starts.any(start => not start.sheets.is_empty()) {
+    if league.last_day is some(last) and last < monday { break }
+    if league.starts.any(
+      start => not open_on(league, plus(monday, Int(start.day)), start).is_empty()
+    ) {
+      found.push(monday)
+    }
+
+    monday = plus(monday, 7)
+  }
+
+  found
+}
+
+pub fn season(league: League) -> Int {
+  require league.weeks is not none or league.last_day is not none
+
+  mondays(league, league.weeks else 1000).size
+}
+
+pub fn date(league: League, week: Int, start: Start) -> Date {
+  plus(mondays(league, week + 1)[week], Int(start.day))
+}
+
+pub fn open_sheets(league: League, week: Int, start: Start) -> List<Sheet> {
+  open_on(league, date(league, week, start), start)
+}
+
+pub fn is_away(league: League, team: Team, week: Int, start: Start) -> Bool {
+  team.away.any(dates => is_during(league, date(league, week, start), start, dates))
+}
 
 pub fn roster(team: Team) -> List<Text> { team.players.map(player => player.name.lower_ascii()) }
 
 pub fn booking(league: League, a: Team, b: Team, week: Int, start: Start, sheet: Sheet) -> Booking {
-  first = ((week * 7 + Int(start.day)) * 24) * 60 + start.minute
+  first = date(league, week, start).day_number() * 24 * 60 + start.minute
   Booking {
     teams: [a.name, b.name],
     people: roster(a) + roster(b) + [a.name, b.name],
@@ -43,7 +94,10 @@ fn choices_of(leagues: [League]) -> List<Choice> {
         var bookings = List<Booking>()
         for week in 0..season(league) {
           for start in league.starts {
-            for sheet in start.sheets { bookings.push(booking(league, a, b, week, start, sheet)) }
+            if is_away(league, a, week, start) or is_away(league, b, week, start) { continue }
+            for sheet in open_sheets(league, week, start) {
+              bookings.push(booking(league, a, b, week, start, sheet))
+            }
           }
         }
 
@@ -83,9 +137,10 @@ fn unfairness_of(counts: [List<Int>]) -> (Int, Int) {
 pub fn unfairness(leagues: [League], booked: [Booking]) -> (Int, Int) {
   var counts = List<List<Int>>()
   for league in leagues {
+    weeks = season(league)
     games = league.teams.map(team => booked.filter(game => game.teams.has(team.name)))
     counts.push(games.map(theirs => theirs.count(game => game.is_late)))
-    counts.push(games.map(theirs => season(league) - Set.of(theirs.map(game => game.week)).size))
+    counts.push(games.map(theirs => weeks - Set.of(theirs.map(game => game.week)).size))
   }
 
   unfairness_of(counts)
@@ -133,6 +188,20 @@ test "a tiny club gets a draw whenever it has one, and the fairest" {
 
   // Both outcomes have to be common, or this would show little.
   expect 40 <= with_a_draw <= 110
+}
+
+test "a tiny club with dates gets a draw whenever it has one, and the fairest" {
+  set_time_limit(120s)
+  var with_a_draw = 0
+  for seed in 0..300 {
+    leagues = clubs.with_dates(seed)
+    var booked = List<Booking>()
+    best = fairest(leagues, choices_of(leagues), edit booked)
+    expect (seed, library_result(leagues)) == (seed, best)
+    if best is not none { with_a_draw += 1 }
+  }
+
+  expect 80 <= with_a_draw <= 220
 }
 
 test "a tiny club always gets a draw if its seasons may grow" (seed: u32, is_on_the_hour: Bool) {

@@ -27,8 +27,10 @@ fn Waiting.sizes(self) -> (Int, Int) { (@fixed.size, @flexible.size) }
 // up after `patience` steps without progress, and goes back to the fullest board that it saw. If
 // none of `games` has a fixed season, then none of those that are left over has.
 pub fn place(edit board: Board, games: [Int], patience: Int, edit rng: Rng) -> List<Int> {
+  ruled_out = games.filter(game => not board.can_ever_play(game))
+  playable = games.filter(game => board.can_ever_play(game))
   var waiting = Waiting {}
-  for game in fill_free_spots(edit board, games, edit rng) { waiting.add(board, game) }
+  for game in fill_free_spots(edit board, playable, edit rng) { waiting.add(board, game) }
 
   var prices = List.filled(board.pairings.size, 1)
   var best_spots = copy board.spots, best_waiting = copy waiting, stalled = 0
@@ -50,7 +52,8 @@ pub fn place(edit board: Board, games: [Int], patience: Int, edit rng: Rng) -> L
   }
 
   board.restore(best_spots)
-  fill_free_spots(edit board, best_waiting.fixed + best_waiting.flexible, edit rng).sorted()
+  blocked = fill_free_spots(edit board, best_waiting.fixed + best_waiting.flexible, edit rng)
+  (blocked + ruled_out).sorted()
 }
 
 // Places each game that needn't evict another, and returns the rest.
@@ -66,18 +69,23 @@ fn fill_free_spots(edit board: Board, games: [Int], edit rng: Rng) -> List<Int> 
   rest
 }
 
-// Compares this many of the game's slots, beginning with a random one.
+// Compares up to this many of the slots that the calendar allows the game, beginning with a random
+// one.
 fn cheapest_opening(board: Board, game: Int, slots: Int, prices: [Int], edit rng: Rng) -> Opening {
-  starts = board.league_of(game).starts
+  (weeks, starts) = (board.league_of(game).weeks, board.league_of(game).starts)
   slot_count = board.slot_count(game)
   offset = rng.below(slot_count)
-  var lowest = Lowest(), best: Opening? = none
-  for step in 0..slots {
+  var lowest = Lowest(), best: Opening? = none, compared = 0
+  for step in 0..slot_count {
     slot = (offset + step) % slot_count
-    opening = board.opening(game, slot / starts.size, starts[slot % starts.size], prices, edit rng)
+    (week, start) = (weeks[slot / starts.size], starts[slot % starts.size])
+    if not board.can_play(game, week, start) { continue }
+    opening = board.opening(game, week, start, prices, edit rng)
     if opening.evicted.is_empty() { return opening }
     if lowest.offer(opening.price, edit rng) { best = opening }
+    compared += 1
+    if compared == slots { break }
   }
 
-  best else panic("a league that's searched has a week and a start")
+  best else panic("a game that's searched has a slot")
 }

@@ -2,6 +2,7 @@
 import random { Rng }
 import ./balancing
 import ./board { Board }
+import ./calendar
 import ./capacity
 import ./club { League }
 import ./draw { Draw }
@@ -70,7 +71,9 @@ pub fn build(leagues: [League], options: Options = Options {}) -> Draw fails NoD
 }
 
 fn first_length(league: League) -> Int {
-  league.weeks else obstacles.fewest_weeks(league) else panic("no ice is an obstacle")
+  calendar.fixed_weeks(league)
+    else obstacles.fewest_weeks(league)
+    else panic("no ice is an obstacle")
 }
 
 fn place_fixed_seasons(edit work: Board, leagues: [League], patience: Int, edit rng: Rng) {
@@ -96,7 +99,7 @@ fn place_flexible_seasons(edit work: Board, leagues: [League], patience: Int, ed
       count = left.count(game => work.pairings[game].league == index)
       if count > 0 {
         added = max(1, count / capacity.weekly_limit(league).games)
-        work.set_weeks(index, work.leagues[index].weeks + added)
+        work.set_weeks(index, work.leagues[index].weeks.size + added)
       }
     }
   }

@@ -1,4 +1,4 @@
-import ./club { Sheet }
+import ./club { Closure, Sheet }
 import ./clubs
 import ./leftovers { Block, Reason }
 import ./reasons
@@ -173,4 +173,22 @@ test "a player isn't due in two games because of how the name was typed" {
   leagues[0].teams[0].players.push(club.Player(first))
   leagues[1].teams[0].players.push(club.Player(second))
   expect leftovers_of(leagues).size == 1
+}
+
+test "a season with no length waits for a team that's away, and skips the weeks that are closed" {
+  var league = samples.league("Open", 4, sheets: 2, starts: 1, weeks: none)
+  league.first_day = samples.date("2027-10-04")
+  league.closures = [Closure { dates: samples.dates("2027-12-20", "2028-01-02") }]
+  league.teams[0].away = [samples.dates("2027-01-01", "2027-12-13")]
+  built = build([league], quick)
+  theirs = built.games.filter(game => game.has_team(0, 0)).filter_map(game => built.date(game))
+  expect theirs.map(date => "{date}") == ["2028-01-03", "2028-01-10", "2028-01-17"]
+  expect built.weeks(0) == 14
+}
+
+test "a first day on a Monday changes nothing in the draw of fixed seasons" (seed: u32) {
+  leagues = clubs.to_the_minute(seed)
+  built = build(leagues, quick) catch _ { return }
+  dated = leagues.map(league => League { ..league, first_day: samples.date("2099-12-28") })
+  expect build(dated, quick).games == built.games
 }

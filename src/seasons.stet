@@ -41,7 +41,7 @@ fn shorten_group(
 
   // That lengthened the shorter seasons, which now give back the weeks that they don't need.
   for league in flexible {
-    for weeks in reverse grown[league]..board.leagues[league].weeks {
+    for weeks in reverse grown[league]..board.leagues[league].weeks.size {
       if not try_length(edit board, [league], weeks, patience, edit rng) { break }
     }
   }
@@ -59,4 +59,4 @@ fn try_length(edit board: Board, leagues: [Int], weeks: Int, patience: Int, edit
   false
 }
 
-fn lengths(board: Board) -> List<Int> { board.leagues.map(league => league.weeks) }
+fn lengths(board: Board) -> List<Int> { board.leagues.map(league => Int(league.weeks.size)) }
