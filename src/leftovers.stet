@@ -2,10 +2,11 @@
 import ./board { Board }
 import ./club { League, Team }
 
-// `slots` is the number of start times in the league's whole season.
+// `slots` is the number of start times in the league's whole season, without those that are closed.
 pub data Leftover { league: Text, first: Text, second: Text, slots: Int, blocks: List<Block> }
 
-// A slot can be blocked for several reasons, and then it counts under each.
+// A slot can be blocked for several reasons, and then it counts under each. But one at which a
+// team is away counts only under that.
 pub data Block { reason: Reason, slots: Int }
 
 pub type Reason =
@@ -13,13 +14,16 @@ pub type Reason =
   | sheets_are_taken(leagues: List<Text>)
   | team_is_busy(team: Text)     // It has all its games for that week.
   | team_is_playing(team: Text)  // It has room in that week, but is on the ice then.
+  | team_is_away(team: Text)
 
 pub fn explain(leagues: [League], board: Board, game: Int) -> Leftover {
   pairing = board.pairings[game]
   league = board.leagues[pairing.league]
-  var counts = Map<Reason, Int>()
+  var counts = Map<Reason, Int>(), open_slots = 0
   for week in league.weeks {
     for start in league.starts {
+      if not board.is_open(week, start) { continue }
+      open_slots += 1
       for reason in reasons_at(leagues, board, game, week, start) { counts.increment(reason) }
     }
   }
@@ -29,18 +33,23 @@ pub fn explain(leagues: [League], board: Board, game: Int) -> Leftover {
     league: leagues[pairing.league].name,
     first: team_at(leagues, board, pairing.first).name,
     second: team_at(leagues, board, pairing.second).name,
-    slots: board.slot_count(game),
+    slots: open_slots,
     blocks: blocks.sorted_by(block => -block.slots),
   }
 }
 
 fn reasons_at(leagues: [League], board: Board, game: Int, week: Int, start: Int) -> Set<Reason> {
+  (pairing, slot) = (board.pairings[game], board.slots[start][week])
+  away = slot.away.filter(team => team == pairing.first or team == pairing.second)
+  if not away.is_empty() {
+    return Set.of(away.map(team => Reason.team_is_away(team_at(leagues, board, team).name)))
+  }
+
   var others = List<Int>()
   board.each_overlapping(week, start, other => others.push(other))
   on_ice = others.flat_map(other => [board.pairings[other].first, board.pairings[other].second])
 
   var reasons = Set<Reason>()
-  pairing = board.pairings[game]
   for team in [pairing.first, pairing.second] {
     name = team_at(leagues, board, team).name
     if board.team_games[team][week].size >= board.leagues[pairing.league].games_per_week {
@@ -54,9 +63,8 @@ fn reasons_at(leagues: [League], board: Board, game: Int, week: Int, start: Int)
     }
   }
 
-  sheets = board.starts[start].sheets
-  holders = others.filter(other => sheets.has(board.spot_of(other).sheet))
-  if sheets.all(sheet => holders.any(other => board.spot_of(other).sheet == sheet)) {
+  holders = others.filter(other => slot.sheets.has(board.spot_of(other).sheet))
+  if slot.sheets.all(sheet => holders.any(other => board.spot_of(other).sheet == sheet)) {
     names = Set.of(holders.map(other => leagues[board.pairings[other].league].name))
     _ = reasons.add(:sheets_are_taken(names.keys().sorted()))
   }

@@ -61,9 +61,13 @@ fn expect_blocked(league: League, first: Int, second: Int, attempt: [Played], to
   var slots = 0, counts = Map<Reason, Int>()
   for week in 0..model.season(league) {
     for start in league.starts {
-      wanted = start.sheets.map(sheet => model.booking(league, a, b, week, start, sheet))
+      wanted = model.open_sheets(league, week, start)
+        .map(sheet => model.booking(league, a, b, week, start, sheet))
       if wanted.is_empty() { continue }
       slots += 1
+      away = [a, b].filter(team => model.is_away(league, team, week, start))
+      for team in away { counts.increment(:team_is_away(team.name)) }
+      if not away.is_empty() { continue }
 
       // The game really is blocked all season, and no start time goes unexplained.
       expect not wanted.any(booking => model.fits(booked, booking, league.games_per_week))
@@ -89,7 +93,7 @@ pub fn expect_true(leagues: [League], games: [Game], left: [Leftover]) {
   }
 
   var missing = 0
-  for league in leagues.filter(each => each.weeks is not none) {
+  for league in leagues.filter(each => each.weeks is not none or each.last_day is not none) {
     for second, b in league.teams {
       for first, a in league.teams[..second] {
         if attempt.any(game => game.booking.teams == [a.name, b.name]) { continue }

@@ -139,6 +139,7 @@ fn explain_reason(reason: Reason) -> Text {
     :sheets_are_taken(leagues) => "every sheet is taken, by {leagues.join(" and ")}"
     :team_is_busy(team) => "{team} is already playing that week"
     :team_is_playing(team) => "{team} is playing another game then"
+    :team_is_away(team) => "{team} is away"
   }
 }
 

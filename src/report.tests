@@ -89,6 +89,7 @@ test "a league's first few leftover games are explained" {
     leftovers.Block { reason: :player_is_busy("Bo", "Owls", "Doubles"), slots: 2 },
     leftovers.Block { reason: :sheets_are_taken(["Doubles", "Open"]), slots: 1 },
     leftovers.Block { reason: :team_is_playing("Hacks"), slots: 1 },
+    leftovers.Block { reason: :team_is_away("Hacks"), slots: 1 },
   ]
 
   expect explain(:not_found([Leftover { ..game, blocks }, game, game, game])) == """
@@ -98,6 +99,7 @@ test "a league's first few leftover games are explained" {
       at 2, Bo is playing for Owls (Doubles)
       at 1, every sheet is taken, by Doubles and Open
       at 1, Hacks is playing another game then
+      at 1, Hacks is away
     Open: Rocks v Hacks is blocked all season (7 start times):
     Open: Rocks v Hacks is blocked all season (7 start times):
     Open: 1 more game had no place.

@@ -112,9 +112,10 @@ test "a season isn't lengthened for leagues that it doesn't compete with" {
 
 test "when no draw is found, each reason and its count are true of the best attempt" {
   set_time_limit(120s)
+  has_dates = each(false, true)
   var seen = List<Reason>()
   for seed in 0..150 {
-    leagues = clubs.crowded(seed)
+    leagues = if has_dates { clubs.dated(clubs.crowded(seed), seed) } else { clubs.crowded(seed) }
     left = leftovers_of(leagues) catch :impossible(_) { continue }
 
     // A NoDraw doesn't hold the attempt, so this makes the same one again.
@@ -128,6 +129,9 @@ test "when no draw is found, each reason and its count are true of the best atte
   expect seen.count(reason => reason is :sheets_are_taken([_, _, ..])) >= 20
   expect seen.count(reason => reason is :team_is_busy(_)) >= 20
   expect seen.count(reason => reason is :team_is_playing(_)) >= 20
+  if has_dates {
+    expect seen.count(reason => reason is :team_is_away(_)) >= 20
+  }
 }
 
 // The file refuses these, but a caller of the library can give them.
@@ -191,4 +195,19 @@ test "a first day on a Monday changes nothing in the draw of fixed seasons" (see
   built = build(leagues, quick) catch _ { return }
   dated = leagues.map(league => League { ..league, first_day: samples.date("2099-12-28") })
   expect build(dated, quick).games == built.games
+}
+
+test "a start that's closed isn't counted, and one at which a team is away is blamed on that alone" {
+  var leagues = ["Open", "Mixed"].map(name => samples.league(name, 2, 1, 1, weeks: 1))
+  for edit league in leagues { league.first_day = samples.date("2027-10-04") }
+  leagues[0].weeks = 2
+  leagues[0].closures = [Closure { dates: samples.day("2027-10-11") }]
+  leagues[0].teams[0].away = [samples.day("2027-10-04")]
+  leagues[0].teams[1].away = [samples.dates("2027-10-04", "2027-10-18")]
+  [left] = leftovers_of(leagues) else panic("only Mixed can play")
+  expect left.slots == 2
+  expect left.blocks == [
+    Block { reason: :team_is_away("Open 2"), slots: 2 },
+    Block { reason: :team_is_away("Open 1"), slots: 1 },
+  ]
 }
