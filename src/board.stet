@@ -28,6 +28,8 @@ pub data StartEntry {
   overlaps: List<Overlap> = [],
 }
 
+fn StartEntry.day(self) -> Int { @begins / minutes_per_day }
+
 // A start whose games are on the ice at the same time as another's, if they're this much later.
 pub data Overlap { start: Int, weeks_later: Int }
 
@@ -110,13 +112,18 @@ pub fn Board.end_after(self, league: Int, weeks: Size) -> Int {
   (last + 1 - @first_week) * 7
 }
 
-// Lifts any games that are in the weeks that it removes.
 pub fn Board.set_weeks(edit self, league: Int, weeks: Size) {
+  @set_end(league, @end_after(league, weeks))
+}
+
+// Ends the season before that day, and lifts any games that it leaves out.
+pub fn Board.set_end(edit self, league: Int, end: Int) {
   require @leagues[league].can_grow
 
-  end = @end_after(league, weeks)
   for game in 0..@pairings.size {
-    if @pairings[game].league == league and @spots[game] is some(spot) and spot.week * 7 >= end {
+    if @pairings[game].league == league
+        and @spots[game] is some(spot)
+        and spot.week * 7 + @starts[spot.start].day() >= end {
       @lift(game)
     }
   }
@@ -128,7 +135,7 @@ pub fn Board.set_weeks(edit self, league: Int, weeks: Size) {
 fn Board.lay_out(edit self, league: Int, end: Int) {
   (starts, weeks) = (@leagues[league].starts, end.ceil_div(7))
   for start in starts {
-    count = (end - @starts[start].begins / minutes_per_day).ceil_div(7)
+    count = (end - @starts[start].day()).ceil_div(7)
     @slots[start].truncate(count)
     for week in @slots[start].size..count { @slots[start].push(@new_slot(league, week, start)) }
   }
@@ -289,17 +296,31 @@ fn Board.are_linked(self, a: Pairing, b: Pairing) -> Bool {
   [a.first, a.second].any(team => @is_linked[team][b.first] or @is_linked[team][b.second])
 }
 
-// Says whether the leagues have start times that overlap, with a sheet or a player in common.
+pub fn Board.has_dates(self) -> Bool { @given.any(league => league.first_day is not none) }
+
+// Says whether the leagues have start times that overlap, with a sheet or a player in common. With
+// dates, that has to happen within their seasons.
 pub fn Board.leagues_compete(self, a: Int, b: Int) -> Bool {
   share_player =
     @leagues[a].teams.any(team => @leagues[b].teams.any(other => @is_linked[team][other]))
   @leagues[a].starts.any(start => {
     @starts[start].overlaps.any(overlap => {
-      @leagues[b].starts.has(overlap.start)
-        and (share_player
-          or @starts[start].sheets.any(sheet => @starts[overlap.start].sheets.has(sheet)))
+      if not @leagues[b].starts.has(overlap.start) { return false }
+      if not @has_dates() {
+        return compete(@starts[start].sheets, @starts[overlap.start].sheets, share_player)
+      }
+
+      @leagues[a].weeks.any(week => {
+        @slots[start].get(week) is some(ours)
+          and @slots[overlap.start].get(week + overlap.weeks_later) is some(theirs)
+          and compete(ours.sheets, theirs.sheets, share_player)
+      })
     })
   })
+}
+
+fn compete(sheets: [Int], other_sheets: [Int], share_player: Bool) -> Bool {
+  sheets.any(sheet => other_sheets.any(other => share_player or other == sheet))
 }
 
 // Returns the games that have been placed.

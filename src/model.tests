@@ -281,3 +281,62 @@ test "seasons without a length get the fairest draw of the lengths that they com
 
   expect with_late_games >= 40
 }
+
+fn last_date(built: Draw) -> Date {
+  games = built.games.filter(game => built.leagues[game.league].is_flexible())
+  dates = games.map(game => {
+    league = built.leagues[game.league]
+    date(league, game.week, league.starts[game.start])
+  })
+
+  dates.max() else panic("tiny clubs have games")
+}
+
+test "no draw ends its dated seasons without a length in an earlier week" {
+  set_time_limit(120s)
+  is_all_flexible = each(false, true)
+  var lengthened = 0
+  for seed in 0..200 {
+    leagues = clubs.dated(flexible_club(seed, is_all_flexible), seed)
+    built = build(leagues, Options { effort: 1 }) catch _ {
+      alone = leagues.map(league => if league.is_flexible() {
+        League { ..league, weeks: 20 }
+      } else {
+        league
+      })
+
+      expect (seed, alone.all(league => has_a_draw([league]))) == (seed, false)
+      continue
+    }
+
+    last_day = plus(last_date(built).monday(), -1)
+    sooner = leagues.map(league => if league.is_flexible() {
+      League { ..league, last_day }
+    } else {
+      league
+    })
+
+    expect (seed, has_a_draw(sooner)) == (seed, false)
+    if built.weeks(0) > 3 { lengthened += 1 }
+  }
+
+  expect lengthened >= 20
+}
+
+test "no draw ends two dated seasons that want the same ice on an earlier day" {
+  set_time_limit(120s)
+  var with_a_night_to_spare = 0
+  for seed in 0..200 {
+    var leagues = clubs.dated(flexible_club(seed, is_all_flexible: true), seed)
+    if leagues.size < 2 { continue }
+    leagues[1] = League { ..leagues[0], name: "Mixed", teams: leagues[1].teams }
+    built = build(leagues, Options { effort: 1 }) catch _ { continue }
+    sooner = leagues.map(league => League { ..league, last_day: plus(last_date(built), -1) })
+    expect (seed, has_a_draw(sooner)) == (seed, false)
+    if leagues[0].starts.any(start => Int(start.day) >= last_date(built).weekday()) {
+      with_a_night_to_spare += 1
+    }
+  }
+
+  expect with_a_night_to_spare >= 10
+}

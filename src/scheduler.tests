@@ -211,3 +211,32 @@ test "a start that's closed isn't counted, and one at which a team is away is bl
     Block { reason: :team_is_away("Open 1"), slots: 1 },
   ]
 }
+
+test "of competing seasons, it's the one that ends last that's shortened, and not the longest" {
+  var leagues = ["Open", "Mixed"].map(name => samples.league(name, 4, 2, 1, weeks: none))
+  leagues[0].first_day = samples.date("2027-10-04")
+  leagues[1].first_day = samples.date("2027-10-18")
+  leagues[0].teams[0].away = [samples.day("2027-10-04")]
+  built = build(leagues, Options { ..quick, seed: each(1..=6) })
+  expect built.date(built.games[11]) == samples.date("2027-11-15")
+}
+
+test "a later season on the same ice doesn't leave these a week too many" {
+  var leagues = ["Open", "Mixed", "Night", "Spring"].map(name => {
+    League { ..samples.league(name, 4, 3, 1, weeks: none), first_day: samples.date("2027-10-04") }
+  })
+
+  leagues[3].first_day = samples.date("2028-03-06")
+  built = build(leagues, Options { ..quick, seed: each(1..=6) })
+  expect [0, 1, 2].map(league => built.weeks(league)).max() == 6 and built.weeks(3) == 3
+}
+
+test "competing seasons end on the earliest day, and a season by itself avoids late games first" {
+  var open = samples.league("Open", 2, sheets: 2, starts: 2, weeks: none)
+  open.first_day = samples.date("2027-10-04")
+  open.starts[0].day = :thursday
+  options = Options { ..quick, seed: each(1..=6) }
+  expect build([open], options).games.map(game => game.start) == [0]
+  expect build([open, League { ..open, name: "Mixed" }], options).games.map(game => game.start)
+    == [1, 1]
+}

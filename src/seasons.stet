@@ -9,8 +9,9 @@ import ./placing
 pub fn shorten(edit board: Board, fewest_weeks: [Int], patience: Int, edit rng: Rng) {
   for group in competing_groups(board) {
     flexible = group.filter(league => board.leagues[league].can_grow)
-    fewest = flexible.map(league => fewest_weeks[league]).max() else continue
-    shorten_group(edit board, flexible, fewest, patience, edit rng)
+    earliest =
+      flexible.map(league => board.end_after(league, fewest_weeks[league])).max() else continue
+    shorten_group(edit board, flexible, earliest, patience, edit rng)
   }
 }
 
@@ -29,34 +30,45 @@ fn competing_groups(board: Board) -> List<List<Int>> {
 fn shorten_group(
   edit board: Board,
   flexible: [Int],
-  fewest_weeks: Int,
+  earliest_end: Int,
   patience: Int,
   edit rng: Rng,
 ) {
-  grown = lengths(board)
-  longest = flexible.map(league => grown[league]).max() else return
-  for weeks in reverse fewest_weeks..longest {
-    if not try_length(edit board, flexible, weeks, patience, edit rng) { break }
+  grown = ends(board)
+  for week in reverse earliest_end / 7..last_end(board, flexible) / 7 {
+    if not try_end(edit board, flexible, week * 7, patience, edit rng) { break }
+  }
+
+  // With dates, rivals end as early in their last week as they can.
+  if board.has_dates() and flexible.size > 1 {
+    monday = last_end(board, flexible)
+    for end in reverse monday - 6..monday {
+      if not try_end(edit board, flexible, end, patience, edit rng) { break }
+    }
   }
 
   // That lengthened the shorter seasons, which now give back the weeks that they don't need.
   for league in flexible {
-    for weeks in reverse grown[league]..board.leagues[league].weeks.size {
-      if not try_length(edit board, [league], weeks, patience, edit rng) { break }
+    for week in reverse grown[league] / 7..board.leagues[league].end.ceil_div(7) {
+      if not try_end(edit board, [league], week * 7, patience, edit rng) { break }
     }
   }
 }
 
-// Gives each of these leagues that many weeks. If the games don't fit, it puts everything back.
-fn try_length(edit board: Board, leagues: [Int], weeks: Int, patience: Int, edit rng: Rng) -> Bool {
-  (old_lengths, old_spots) = (lengths(board), copy board.spots)
-  for league in leagues { board.set_weeks(league, weeks) }
+// Ends each of these leagues before that day. If the games don't fit, it puts everything back.
+fn try_end(edit board: Board, leagues: [Int], end: Int, patience: Int, edit rng: Rng) -> Bool {
+  (old_ends, old_spots) = (ends(board), copy board.spots)
+  for league in leagues { board.set_end(league, end) }
   lifted = board.all_games().filter(game => board.spots[game] is none)
   if placing.place(edit board, lifted, patience, edit rng).is_empty() { return true }
 
-  for league in leagues { board.set_weeks(league, old_lengths[league]) }
+  for league in leagues { board.set_end(league, old_ends[league]) }
   board.restore(old_spots)
   false
 }
 
-fn lengths(board: Board) -> List<Int> { board.leagues.map(league => Int(league.weeks.size)) }
+fn ends(board: Board) -> List<Int> { board.leagues.map(league => league.end) }
+
+fn last_end(board: Board, leagues: [Int]) -> Int {
+  leagues.map(league => board.leagues[league].end).max() else panic("there's a league")
+}

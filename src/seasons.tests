@@ -1,4 +1,5 @@
 import ./club_file
+import ./samples
 
 test "leagues are grouped if they overlap with a sheet or a player in common, even through a third" {
   leagues = club_file.parse(
@@ -13,4 +14,12 @@ test "leagues are grouped if they overlap with a sheet or a player in common, ev
   )
 
   expect competing_groups(Board(leagues, [1, 1, 1, 1, 1])) == [[2], [3], [0, 1, 4]]
+}
+
+test "leagues with dates are grouped only if their seasons meet" {
+  (first_day, groups) = each(("2027-10-18", 1), ("2027-10-19", 2))
+  var leagues = ["Open", "Mixed"].map(name => samples.league(name, 4, 2, 1, weeks: none))
+  leagues[0].first_day = samples.date("2027-10-04")
+  leagues[1].first_day = samples.date(first_day)
+  expect competing_groups(Board(leagues, [3, 3])).size == groups
 }
