@@ -1,7 +1,8 @@
 // Reads leagues from the organizer's file. README.md describes its format.
+import time { Date }
 import unicode
 import ./club { Day, GameMinutes, GamesPerWeek, League, MinuteOfDay, Player, SeasonWeeks, Sheet }
-import ./club { Start, Team, name_key }
+import ./club { Closure, ClubDate, Dates, Start, Team, name_key }
 
 // `line` counts from 1. It's none for a mistake in the file as a whole.
 pub data Mistake { line: Int?, message: Text }
@@ -11,6 +12,16 @@ data Line { number: Int, key: Text, value: Text }
 
 fn Line.mistake(self, message: Str) -> Mistake { Mistake { line: @number, message } }
 
+const max_days_apart = 1000
+
+// What the whole file gives to each league. `span` is from its earliest date so far to its latest.
+data Club {
+  sheets: List<Sheet>,
+  has_dates: Bool,
+  closures: List<Closure> = [],
+  span: Dates? = none,
+}
+
 pub fn parse(text: Str) -> List<League> {
   // The first section is about the club, and each `league` line begins another.
   var sections: List<List<Line>> = [[]]
@@ -19,10 +30,18 @@ pub fn parse(text: Str) -> List<League> {
     sections[sections.size - 1].push(line)
   }
 
-  sheets = parse_sheets(sections[0])
+  has_dates = sections.any(
+    section => section.any(line => line.key is "first day" | "last day" | "closed" | "away")
+  )
+  var club = Club { sheets: parse_sheets(sections[0]), has_dates }
+  for line in sections[0][1..] {
+    closure = parse_closure(line, edit club)
+    club.closures.push(closure)
+  }
+
   var leagues = List<League>()
   for section in sections[1..] {
-    league = parse_league(section[0], section[1..], sheets)
+    league = parse_league(section[0], section[1..], edit club)
     if leagues.any(other => is_same_name(other.name, league.name)) {
       fail section[0].mistake("there's already a league named {league.name}")
     }
@@ -66,7 +85,7 @@ fn parse_sheets(lines: [Line]) -> List<Sheet> {
     fail line.mistake("expected `sheets`, as in `sheets: A, B, C`")
   }
 
-  if lines.get(1) is some(extra) {
+  if lines[1..].first_where(other => other.key != "closed") is some(extra) {
     fail extra.mistake("expected `league`, as in `league: Open`")
   }
 
@@ -79,25 +98,96 @@ fn parse_sheets(lines: [Line]) -> List<Sheet> {
   names.map(name => Sheet(name))
 }
 
-fn parse_league(heading: Line, lines: [Line], sheets: [Sheet]) -> League {
+fn parse_league(heading: Line, lines: [Line], edit club: Club) -> League {
   name = parse_name(heading, heading.value)
   var teams = List<Team>(), starts = List<Start>(), settings = Set<Text>()
   var length: GameMinutes? = none, weeks: SeasonWeeks? = none, games_per_week: GamesPerWeek = 1
+  var first_day: ClubDate? = none, last_day: ClubDate? = none
+  var closures = copy club.closures, absences = List<Absence>()
   for line in lines {
-    is_setting = line.key is not "team" | "start"
+    is_setting = line.key is not "team" | "start" | "closed" | "away"
     if is_setting and not settings.add(line.key) { fail line.mistake("`{line.key}` is repeated") }
     match line.key[..] {
       "team" => teams.push(parse_team(line, teams))
-      "start" => starts.push(parse_start(line, sheets, starts))
+      "start" => starts.push(parse_start(line, club.sheets, starts))
       "game length" => length = parse_length(line)
       "weeks" => weeks = parse_count(line)
       "games per week" => games_per_week = parse_count(line)
-      else => fail line.mistake("expected team, start, game length, weeks or games per week")
+      "first day" => first_day = parse_date(line, line.value, edit club)
+      "last day" => last_day = parse_date(line, line.value, edit club)
+      "closed" => closures.push(parse_closure(line, edit club))
+      "away" => absences.push(parse_absence(line, edit club))
+      else => {
+        others = if club.has_dates { "first day, last day, closed, away, " } else { "" }
+        fail line.mistake("expected team, start, game length, {others}weeks or games per week")
+      }
+    }
+
+    if weeks is not none and last_day is not none {
+      fail line.mistake("a league can't have both `weeks` and `last day`")
     }
   }
 
+  for absence in absences {
+    edit team = teams.first_where(known => is_same_name(known.name, absence.team))
+      else fail absence.line.mistake("this league has no team named {absence.team}")
+    team.away.push(absence.dates)
+  }
+
+  if first_day is some(first) and last_day is some(last) and last < first {
+    line = lines.first_where(each => each.key == "last day") else panic("it was read from one")
+    fail line.mistake("the last day is before the first day")
+  }
+
   game_minutes = length else fail heading.mistake("{name} has no `game length`")
-  League { name, teams, starts, game_minutes, weeks, games_per_week }
+  if club.has_dates and first_day is none {
+    fail heading.mistake("{name} has no `first day`, which every league needs in a file with dates")
+  }
+
+  League { name, teams, starts, game_minutes, weeks, games_per_week, first_day, last_day, closures }
+}
+
+// Its team may be listed later.
+data Absence { line: Line, team: Text, dates: Dates }
+
+// Reads "Rocks: 2027-12-14", or "Rocks: 2027-12-14 to 2027-12-21".
+fn parse_absence(line: Line, edit club: Club) -> Absence {
+  usage = line.mistake("expected a team and its dates, as in `Rocks: 2027-12-14 to 2027-12-21`")
+  (team, some(when)) = line.value.cut(':') else fail usage
+  dates = parse_dates(line, unicode.words(when), edit club) else fail usage
+  Absence { line, team: parse_name(line, team), dates }
+}
+
+// Reads "2027-12-20 to 2028-01-02 on A, B". Without `on`, every sheet is closed.
+fn parse_closure(line: Line, edit club: Club) -> Closure {
+  words = unicode.words(line.value)
+  on = words.find_where(word => is_same_name(word, "on")) else words.size
+  dates = parse_dates(line, words[..on], edit club) else fail line.mistake(
+    "expected dates such as `2027-12-25` or `2027-12-20 to 2028-01-02 on A, B`"
+  )
+  if on == words.size { return Closure { dates } }
+  Closure { dates, sheets: parse_some_sheets(line, words[on + 1..], club.sheets) }
+}
+
+// Returns none unless the words are one, or two with "to" between them.
+fn parse_dates(line: Line, words: [Str], edit club: Club) -> Dates? {
+  if not (words.size == 1 or (words.size == 3 and is_same_name(words[1], "to"))) { return none }
+  first = parse_date(line, words[0], edit club)
+  last = parse_date(line, words[words.size - 1], edit club)
+  if last < first { fail line.mistake("{first} to {last} runs backward") }
+  Dates { first, last }
+}
+
+fn parse_date(line: Line, text: Str, edit club: Club) -> ClubDate {
+  read = Date.parse(text) else fail line.mistake("expected a date that exists, such as 2027-10-05")
+  date = ClubDate.of(read) else fail line.mistake("the year has to be from 2000 to 2099")
+  (first, last) = (min(date, club.span?.first else date), max(date, club.span?.last else date))
+  if time.days_between(first, last) > max_days_apart {
+    fail line.mistake("{first} and {last} are more than {max_days_apart.with_commas()} days apart")
+  }
+
+  club.span = Dates { first, last }
+  date
 }
 
 // Reads "Rocks: Ann Lee, Bo Chen". The roster may be left out.
@@ -149,15 +239,19 @@ fn parse_start(line: Line, club_sheets: [Sheet], earlier: [Start]) -> Start {
   rest = words[if is_late { 3 } else { 2 }..]
   if rest.is_empty() { return Start { day, minute, sheets: club_sheets, is_late } }
   if not is_same_name(rest[0], "on") { fail usage }
+  Start { day, minute, sheets: parse_some_sheets(line, rest[1..], club_sheets), is_late }
+}
 
+// Reads the words that follow `on`.
+fn parse_some_sheets(line: Line, words: [Str], club_sheets: [Sheet]) -> List<Sheet> {
   var sheets = List<Sheet>()
-  for name in parse_names(line, rest[1..].join(" ")) {
+  for name in parse_names(line, words.join(" ")) {
     sheet = club_sheets.first_where(known => known.key == name_key(name))
       else fail line.mistake("the club has no sheet named {name}")
     sheets.push(sheet)
   }
 
-  Start { day, minute, sheets, is_late }
+  sheets
 }
 
 fn parse_day(word: Str) -> Day? {

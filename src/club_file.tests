@@ -1,4 +1,5 @@
 import random
+import ./samples { date, dates, day }
 import ./writer
 
 const sample = """
@@ -52,12 +53,17 @@ fn ice_and_players(leagues: [League]) -> (List<Int>, List<List<Player>>) {
   (sheets, leagues.flat_map(league => league.teams.map(team => team.players)))
 }
 
-test "a slip on any line is refused, or leaves the same ice and players" (seed: u32) {
+fn calendar_of(league: League) -> (List<ClubDate?>, List<Closure>, List<List<Dates>>) {
+  ([league.first_day, league.last_day], league.closures, league.teams.map(team => team.away))
+}
+
+test "a slip on any line is refused, or leaves the same ice, players and dates" (seed: u32) {
   var rng = random.new(seed)
   drawn = writer.random_club(edit rng)
   for text in writer.write_with_slips(drawn, edit rng) {
     leagues = parse(text) catch _ { continue }
     expect ice_and_players(leagues) == ice_and_players(drawn.leagues)
+    expect leagues.map(calendar_of) == drawn.leagues.map(calendar_of)
   }
 }
 
@@ -136,8 +142,105 @@ test "numbers have to be in range" {
 }
 
 test "a damaged file is read or refused, without a panic" (position: u16, new_byte: u8?) {
-  var bytes = copy sample.bytes
+  var bytes = copy each(sample, dated_sample).bytes
   index = Int(position) % bytes.size
   if new_byte is some(byte) { bytes[index] = byte } else { bytes.truncate(index) }
   _ = mistake_in(bytes.utf8_lossy())
+}
+
+const dated_sample = """
+  sheets: A, B
+  closed: 2027-12-20 to 2028-01-02
+  league: Open
+    away: rocks: 2027-11-02
+    first day: 2027-10-05
+    last day: 2028-03-28
+    closed: 2028-02-29 on b
+    game length: 2:00
+    team: Rocks
+  """
+
+test "the club's closures are every league's, and a league's are its own" {
+  [open, mixed] = parse("{dated_sample}\nleague: Mixed\nfirst day: 2028-01-04\ngame length: 2:00")
+    else panic("there are two leagues")
+  holidays = Closure { dates: dates("2027-12-20", "2028-01-02") }
+  expect calendar_of(open)
+    == (
+      [date("2027-10-05"), date("2028-03-28")],
+      [holidays, Closure { dates: day("2028-02-29"), sheets: [Sheet("B")] }],
+      [[day("2027-11-02")]],
+    )
+
+  expect calendar_of(mixed) == ([date("2028-01-04"), none], [holidays], [])
+}
+
+// The added line is line 10.
+fn mistake_after_dates(line: Str) -> Text { mistake_in("{dated_sample}\n{line}") }
+
+test "a date has to exist, in the years 2000 to 2099" {
+  (old_date, line) =
+    each(("2028-01-02", 2), ("2027-11-02", 4), ("2027-10-05", 5), ("2028-03-28", 6))
+  (new_date, message) = each(
+    ("2027-02-29", "expected a date that exists, such as 2027-10-05"),
+    ("2027-10-5", "expected a date that exists, such as 2027-10-05"),
+    ("1999-12-31", "the year has to be from 2000 to 2099"),
+    ("2100-01-01", "the year has to be from 2000 to 2099"),
+  )
+
+  expect mistake_in(dated_sample.replace(old_date, new_date)) == "{line}: {message}"
+}
+
+test "no two dates in a file may be more than 1,000 days apart" {
+  expect mistake_after_dates("closed: {each("2030-07-01", "2025-07-02")}") == "no mistake"
+  expect mistake_after_dates("closed: 2030-07-02")
+    == "10: 2027-10-05 and 2030-07-02 are more than 1,000 days apart"
+  expect mistake_after_dates("league: Mixed\nfirst day: 2025-07-01")
+    == "11: 2025-07-01 and 2028-03-28 are more than 1,000 days apart"
+}
+
+test "dates may not run backward" {
+  expect mistake_after_dates("{each("closed", "away: Rocks")}: 2027-11-02 to 2027-11-01")
+    == "10: 2027-11-02 to 2027-11-01 runs backward"
+  expect mistake_in(dated_sample.replace("2028-03-28", "2027-10-05")) == "no mistake"
+  expect mistake_in(dated_sample.replace("2028-03-28", "2027-10-04"))
+    == "6: the last day is before the first day"
+}
+
+test "a season has one beginning and one end" {
+  key = each("first day", "last day")
+  expect mistake_after_dates("{key}: 2027-10-05") == "10: `{key}` is repeated"
+  expect mistake_after_dates("weeks: 3") == "10: a league can't have both `weeks` and `last day`"
+  expect mistake_after_sample("last day: 2027-10-05")
+    == "12: a league can't have both `weeks` and `last day`"
+}
+
+test "a closure needs dates and the club's sheets, and an absence one of its league's teams" {
+  expect mistake_after_dates("closed: 2027-11-02 on Z") == "10: the club has no sheet named Z"
+  expect mistake_after_dates("closed: 2027-11-02 on") == "10: a name is missing"
+  expect mistake_after_dates("league: Mixed\naway: Rocks: 2027-11-02")
+    == "11: this league has no team named Rocks"
+
+  when = each("", "2027-11-02 to", "2027-11-02, 2027-11-09", "2027-11-02 and 2027-11-09")
+  expect mistake_after_dates("closed: {when}").starts_with("10: expected dates such as")
+  expect mistake_after_dates("away: Rocks: {when}").starts_with("10: expected a team and its dates")
+  expect mistake_after_dates("away: 2027-11-02").starts_with("10: expected a team and its dates")
+}
+
+test "with any date in the file, every league needs a first day" {
+  text = each(
+    sample.replace("Wall\n\n", "Wall\nclosed: 2027-11-02\n"),
+    sample.replace("weeks: 9", "last day: 2027-11-02"),
+    "{sample}\nclosed: 2027-11-02",
+    "{sample}\naway: Brooms: 2027-11-02",
+    "{sample}\nleague: Mixed\ngame length: 2:00\nfirst day: 2027-11-02",
+  )
+
+  expect mistake_in(text)
+    == "4: Open has no `first day`, which every league needs in a file with dates"
+}
+
+test "the calendar's lines are suggested only for a file with dates" {
+  expect mistake_after_sample("teams: X")
+    == "12: expected team, start, game length, weeks or games per week"
+  expect mistake_after_dates("teams: X").contains("first day, last day, closed, away")
 }

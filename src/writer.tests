@@ -1,7 +1,8 @@
 // Draws clubs with every part of the file's format, and writes them in all the ways that README.md
 // allows, or with the slips that people make. It calls nothing of the reader's.
 import random { Rng }
-import ./club { Day, League, Player, Sheet, Start, Team }
+import time { Date }
+import ./club { Closure, Dates, Day, League, Player, Sheet, Start, Team }
 
 // Some of these are the format's own words, or begin another name.
 const names: List<Text> = [
@@ -19,12 +20,43 @@ const names: List<Text> = [
   "\u{674e}",
 ]
 
-pub data Club { sheets: List<Sheet>, leagues: List<League> }
+// Each league's closures begin with the club's.
+pub data Club { sheets: List<Sheet>, closures: List<Closure> = [], leagues: List<League> }
 
 pub fn random_club(edit rng: Rng) -> Club {
   sheets = rng.sample(names, rng.between(1, 8)).map(name => Sheet(name))
   leagues = rng.sample(names, rng.between(1, 4)).map(name => random_league(name, sheets, edit rng))
-  Club { sheets, leagues }
+  var club = Club { sheets, leagues }
+  if rng.chance(0.5) { add_dates(edit club, edit rng) }
+  club
+}
+
+// The dates are up to 1,000 days apart, and often just that, or at an end of the century.
+fn add_dates(edit club: Club, edit rng: Rng) {
+  earliest = near_an_end(10_957, 47_481 - 1000, edit rng)
+  club.closures = random_closures(earliest, club.sheets, edit rng)
+  for edit league in club.leagues {
+    season = random_dates(earliest, edit rng)
+    league.first_day = season.first
+    if league.weeks is none and rng.chance(0.5) { league.last_day = season.last }
+    league.closures = club.closures + random_closures(earliest, club.sheets, edit rng)
+    for edit team in league.teams {
+      team.away = List.filled_by(rng.below(3), _ => random_dates(earliest, edit rng))
+    }
+  }
+}
+
+fn random_dates(earliest: Int, edit rng: Rng) -> Dates {
+  first = near_an_end(earliest, earliest + 1000, edit rng)
+  last = near_an_end(first, earliest + 1000, edit rng)
+  Dates { first: Date.from_day_number(first), last: Date.from_day_number(last) }
+}
+
+fn random_closures(earliest: Int, sheets: [Sheet], edit rng: Rng) -> List<Closure> {
+  List.filled_by(rng.below(3), _ => Closure {
+    dates: random_dates(earliest, edit rng),
+    sheets: if rng.chance(0.5) { rng.sample(sheets, rng.between(1, sheets.size)) } else { none },
+  })
 }
 
 fn random_league(name: Str, sheets: [Sheet], edit rng: Rng) -> League {
@@ -60,9 +92,10 @@ pub fn write(club: Club, edit rng: Rng) -> Text {
   var lines: List<Text> = [
     line("sheets", listed(club.sheets.map(sheet => sheet.name), edit rng), edit rng),
   ]
+  lines.append(club.closures.map(closure => closure_line(closure, edit rng)))
   for league in club.leagues {
     lines.push(line("league", league.name, edit rng))
-    lines.append(league_lines(league, club.sheets, edit rng))
+    lines.append(league_lines(league, club, edit rng))
   }
 
   var text = if rng.chance(0.2) { "\u{feff}" } else { "" }
@@ -116,14 +149,21 @@ pub fn write_with_slips(club: Club, edit rng: Rng) -> List<Text> {
   texts
 }
 
-// The teams keep their order, and so do the starts, but the kinds of line are mixed.
-fn league_lines(league: League, sheets: [Sheet], edit rng: Rng) -> List<Text> {
+// The lines of each kind keep their order, but the kinds are mixed.
+fn league_lines(league: League, club: Club, edit rng: Rng) -> List<Text> {
   var kinds: List<List<Text>> = [
     league.teams.map(team => line("team", team_text(team, edit rng), edit rng)),
-    league.starts.map(start => line("start", start_text(start, sheets, edit rng), edit rng)),
+    league.starts.map(start => line("start", start_text(start, club.sheets, edit rng), edit rng)),
     [line("game length", clock(league.game_minutes, edit rng), edit rng)],
+    league.closures[club.closures.size..].map(closure => closure_line(closure, edit rng)),
   ]
 
+  for team in league.teams {
+    kinds.push(team.away.map(dates => away_line(team, dates, edit rng)))
+  }
+
+  if league.first_day is some(day) { kinds.push([line("first day", "{day}", edit rng)]) }
+  if league.last_day is some(day) { kinds.push([line("last day", "{day}", edit rng)]) }
   if league.weeks is some(weeks) { kinds.push([line("weeks", "{weeks}", edit rng)]) }
   if league.games_per_week > 1 or rng.chance(0.5) {
     kinds.push([line("games per week", "{league.games_per_week}", edit rng)])
@@ -152,6 +192,25 @@ fn start_text(start: Start, sheets: [Sheet], edit rng: Rng) -> Text {
   }
 
   respelled(text, edit rng)
+}
+
+fn closure_line(closure: Closure, edit rng: Rng) -> Text {
+  var text = dates_text(closure.dates, edit rng)
+  if closure.sheets is some(sheets) {
+    text.add(" on {listed(sheets.map(sheet => sheet.name), edit rng)}")
+  }
+
+  line("closed", respelled(text, edit rng), edit rng)
+}
+
+fn away_line(team: Team, dates: Dates, edit rng: Rng) -> Text {
+  text = "{padded(team.name, edit rng)}:{padded(dates_text(dates, edit rng), edit rng)}"
+  line("away", respelled(text, edit rng), edit rng)
+}
+
+fn dates_text(dates: Dates, edit rng: Rng) -> Text {
+  if dates.first == dates.last and rng.chance(0.8) { return "{dates.first}" }
+  "{dates.first} to {dates.last}"
 }
 
 fn clock(minutes: Int, edit rng: Rng) -> Text {
