@@ -28,6 +28,7 @@ fn games_table(built: Draw, index: Size) -> Text {
   league = built.leagues[index]
   games = built.games.filter(game => game.league == index)
   var rows: List<List<Text>> = [["Week", "Day", "Start", "Sheet", "Game"]]
+  if league.first_day is not none { rows[0].insert(1, "Date") }
   in_order = games.sorted_by(game => {
     (game.week, league.starts[game.start].minute_of_week(), sheet_position(league, game))
   })
@@ -35,13 +36,16 @@ fn games_table(built: Draw, index: Size) -> Text {
   for game in in_order {
     start = league.starts[game.start]
     time = "{(start.minute / 60).zero_pad(2)}:{(start.minute % 60).zero_pad(2)}"
-    rows.push([
+    var row: List<Text> = [
       "{Int(game.week) + 1}",
       start.day.title,
       if start.is_late { "{time} late" } else { time },
       game.sheet.name,
       "{league.teams[game.first].name} v {league.teams[game.second].name}",
-    ])
+    ]
+
+    if built.date(game) is some(date) { row.insert(1, "{date}") }
+    rows.push(row)
   }
 
   unicode.format_table(rows, [:right])

@@ -1,6 +1,7 @@
 import ./club { Sheet }
 import ./club_file
 import ./clubs
+import ./model
 
 const sample = """
   sheets: West, East
@@ -120,32 +121,39 @@ fn tables_in(text: Str) -> List<List<List<Text>>> {
 fn game_row(league: League, game: Game) -> List<Text> {
   start = league.starts[game.start]
   clock = (start.minute / 60 * 100 + start.minute % 60).zero_pad(4)
-  [
+  var row: List<Text> = [
     "{game.week + 1}",
     start.day.title,
     "{clock[..2]}:{clock[2..]}{if start.is_late { " late" } else { "" }}",
     game.sheet.name,
     "{league.teams[game.first].name} v {league.teams[game.second].name}",
   ]
+
+  if league.first_day is not none { row.insert(1, "{model.date(league, game.week, start)}") }
+  row
 }
 
 // Works out a team's counts from the printed games, as a reader would.
 fn count_row(team: Str, weeks: Int, rows: [List<Text>]) -> List<Text> {
-  theirs = rows.filter(row => row[4].split_text(" v ").any(name => name == team))
+  theirs = rows.filter(row => row[row.size - 1].split_text(" v ").any(name => name == team))
   byes = List
     .filled_by(weeks, week => "{week + 1}")
     .filter(week => not theirs.any(row => row[0] == week))
-  counts: List<Text> = [team, "{theirs.count(row => row[2].ends_with("late"))}", "{byes.size}"]
+  counts: List<Text> = [
+    team,
+    "{theirs.count(row => row[row.size - 3].ends_with("late"))}",
+    "{byes.size}",
+  ]
   if byes.is_empty() { counts } else { counts + [byes.join(", ")] }
 }
 
 test "what's printed is the draw that was checked, and the counts are those of the printed games" {
   set_time_limit(120s)
+  has_dates = each(false, true)
   var printed = 0
   for seed in 0..60 {
-    built = scheduler.build(clubs.crowded(seed), scheduler.Options { effort: 1 }) catch _ {
-      continue
-    }
+    leagues = if has_dates { clubs.dated(clubs.crowded(seed), seed) } else { clubs.crowded(seed) }
+    built = scheduler.build(leagues, scheduler.Options { effort: 1 }) catch _ { continue }
 
     printed += 1
     tables = tables_in(describe(built))
@@ -154,8 +162,8 @@ test "what's printed is the draw that was checked, and the counts are those of t
       expected =
         built.games.filter(game => game.league == index).map(game => game_row(league, game))
       expect games.sorted() == expected.sorted()
-      expect games.map(row => row.first_items(3).join(" "))
-        == expected.map(row => row.first_items(3).join(" "))
+      expect games.map(row => row[..row.size - 2].join(" "))
+        == expected.map(row => row[..row.size - 2].join(" "))
       expect counts == league.teams.map(team => count_row(team.name, built.weeks(index), games))
     }
   }
