@@ -40,8 +40,9 @@ pub data Slot { sheets: List<Int>, away: List<Int>, games: List<Int> = [] }
 pub data LeagueEntry {
   teams: List<Int>,
   starts: List<Int>,
-  weeks: List<Int> = [],  // Its season's playing weeks.
-  end: Int = 0,           // Its games start before this day.
+  weeks: List<Int> = [],         // Its season's playing weeks.
+  weeks_before: List<Int> = [],  // By week, the number of playing weeks that come before it.
+  end: Int = 0,                  // Its games start before this day.
   can_grow: Bool,
   games_per_week: Int,
 }
@@ -145,9 +146,14 @@ fn Board.lay_out(edit self, league: Int, end: Int) {
     @team_games[team].grow_to(weeks, [])
   }
 
-  @leagues[league].end = end
-  @leagues[league].weeks =
-    List.filled_by(weeks, week => week).filter(week => starts.any(start => @is_open(week, start)))
+  var playing = List<Int>(), weeks_before = List<Int>()
+  for week in 0..weeks {
+    weeks_before.push(playing.size)
+    if starts.any(start => @is_open(week, start)) { playing.push(week) }
+  }
+
+  edit entry = @leagues[league]
+  (entry.weeks, entry.weeks_before, entry.end) = (playing, weeks_before, end)
 }
 
 fn Board.new_slot(self, league: Int, week: Int, start: Int) -> Slot {
@@ -169,9 +175,9 @@ pub fn Board.is_open(self, week: Int, start: Int) -> Bool {
 
 // Says whether the calendar allows the game then, whatever other games are on the board.
 pub fn Board.can_play(self, game: Int, week: Int, start: Int) -> Bool {
-  pairing = @pairings[game]
-  @is_open(week, start)
-    and not @slots[start][week].away.any(team => team == pairing.first or team == pairing.second)
+  slot = @slots[start].get(week) else return false
+  not slot.sheets.is_empty()
+    and not slot.away.any(team => team == @pairings[game].first or team == @pairings[game].second)
 }
 
 pub fn Board.can_ever_play(self, game: Int) -> Bool {
@@ -256,7 +262,8 @@ pub fn Board.each_overlapping(self, week: Int, start: Int, visit: fn(Int)) {
 }
 
 // Returns the cheapest way to fit a lifted game in at this week and start, where `prices` has the
-// price of evicting each game. Ties are broken at random. The calendar has to allow the game then.
+// price of evicting each game, which is at least 1. Ties are broken at random. The calendar has to
+// allow the game then.
 pub fn Board.opening(
   self,
   game: Int,
@@ -273,7 +280,14 @@ pub fn Board.opening(
 
   for team in [pairing.first, pairing.second] {
     games = @team_games[team][week]
-    if games.count(other => not evicted.has(other)) >= @leagues[pairing.league].games_per_week {
+    if games.count(other => not evicted.has(other)) < @leagues[pairing.league].games_per_week {
+      continue
+    }
+
+    // There's usually no choice, and then it's much quicker not to make a list.
+    if games.size == 1 {
+      evicted.push(games[0])
+    } else {
       staying = games.filter(other => not evicted.has(other))
       evicted.push(lowest.pick(staying, other => prices[other], edit rng))
     }
@@ -285,9 +299,11 @@ pub fn Board.opening(
   })
 
   sheet = lowest.pick(@slots[start][week].sheets, each => sheet_prices[each], edit rng)
-  @each_overlapping(week, start, other => {
-    if @spot_of(other).sheet == sheet { evicted.push_unique(other) }
-  })
+  if sheet_prices[sheet] > 0 {
+    @each_overlapping(week, start, other => {
+      if @spot_of(other).sheet == sheet { evicted.push_unique(other) }
+    })
+  }
 
   Opening { spot: Spot { week, start, sheet }, price: evicted.sum(other => prices[other]), evicted }
 }
@@ -328,12 +344,11 @@ pub fn Board.games(self) -> List<Game> {
   var games = List<Game>()
   for game, pairing in @pairings {
     spot = @spots[game] else continue
-    week = @league_of(game).weeks.find(spot.week) else panic("games are in playing weeks")
     games.push(Game {
       league: pairing.league,
       first: @teams[pairing.first].index,
       second: @teams[pairing.second].index,
-      week: u32(week),
+      week: u32(@league_of(game).weeks_before[spot.week]),
       start: @starts[spot.start].index,
       sheet: @sheets[spot.sheet],
     })

@@ -58,22 +58,21 @@ fn Load.gap_to(self, other: Load) -> Int {
   [@byes - other.byes, @late - other.late].sum(difference => max(difference.abs() - 1, 0).pow(2))
 }
 
-fn load_of(board: Board, team: Int) -> Load {
-  var load = Load {}, run = 0
-  games_by_week = board.team_games[team]
-  for week in board.leagues[board.teams[team].league].weeks {
-    games = games_by_week[week]
-    if games.is_empty() {
-      load.byes += 1
-      run += 1
-      continue
-    }
+fn Load.add_layoff(edit self, byes: Int) {
+  @byes += byes
+  @layoffs += byes * byes
+}
 
+fn load_of(board: Board, team: Int) -> Load {
+  league = board.leagues[board.teams[team].league]
+  var load = Load {}, counted_weeks = 0
+  for week, games in board.team_games[team] {
+    if games.is_empty() { continue }
     load.late += games.count(game => board.starts[board.spot_of(game).start].is_late)
-    load.layoffs += run * run
-    run = 0
+    load.add_layoff(league.weeks_before[week] - counted_weeks)
+    counted_weeks = league.weeks_before[week] + 1
   }
 
-  load.layoffs += run * run
+  load.add_layoff(league.weeks.size - counted_weeks)
   load
 }
