@@ -49,6 +49,12 @@ pub spec fn playing_weeks(league: League) -> [Int] { playing_weeks_from(league, 
 
 spec fn playing_weeks_from(league: League, from: Int) -> [Int] {
   decreases last_week + 1 - from
+  claim every week: Int {
+    result.has(week) == (from <= week <= last_week and is_playing_week(league, week))
+  }
+
+  claim every i in 0..result.size { from <= result[i] <= last_week }
+  claim every i in 1..result.size { result[i - 1] < result[i] }
 
   if from > last_week { return [] }
   later = playing_weeks_from(league, from + 1)

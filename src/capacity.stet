@@ -1,6 +1,7 @@
 // How many games a league can play in a week.
 part proofs/capacity
 
+import ./calendar
 import ./club { League, Start }
 import ./validity { Game }
 
@@ -12,7 +13,8 @@ pub type Cause = ice | teams
 // A sheet's key, and the minute of the week at which a game begins on it.
 data Booking { sheet: Text, begins: Int }
 
-// This leaves out other leagues, and games that run into the next week, so it's never too low.
+// This leaves out other leagues, the calendar, and games that run into the next week, so it's never
+// too low.
 pub fn weekly_limit(league: League) -> WeeklyLimit {
   claim is_limit_of(league, result)
   claim if league.teams.size >= 2 { (result.games > 0) == has_ice(league) }

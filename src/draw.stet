@@ -1,7 +1,7 @@
 // A finished draw, and each team's counts in it.
 import time { Date }
 import ./calendar
-import ./club { League, minutes_per_day }
+import ./club { Closure, Dates, League, minutes_per_day }
 import ./validity { Game }
 
 // Only `Draw.of` makes one, so no caller can hold a draw that breaks a rule.
@@ -33,6 +33,9 @@ pub fn Draw.date(self, game: Game) -> Date? {
   }
 
   claim if @leagues[game.league].first_day is none { result is none }
+  claim if result is some(date) {
+    date.weekday() == Int(@leagues[game.league].starts[game.start].day) + 1
+  }
 
   if @leagues[game.league].first_day is none { return none }
   index = @games.find(game) else panic("the game is in the draw")
@@ -102,4 +105,50 @@ pub proof fn a_sheet_holds_one_game(draw: Draw, minute: Int, i: Size, j: Size) {
   require validity.is_on_ice(draw.leagues, draw.games[i], minute)
   require validity.is_on_ice(draw.leagues, draw.games[j], minute)
   claim i == j
+}
+
+// The harms that the calendar rules out, for any minute of any game.
+pub proof fn closed_ice_is_never_used(draw: Draw, game: Game, minute: Int, closure: Closure) {
+  require draw.games.has(game), validity.is_on_ice(draw.leagues, game, minute)
+  require draw.leagues[game.league].closures.has(closure)
+  require if closure.sheets is some(sheets) {
+    any sheet in sheets { sheet.key == game.sheet.key }
+  }
+
+  claim not is_during(minute, closure.dates)
+}
+
+pub proof fn no_team_plays_while_away(
+  draw: Draw,
+  game: Game,
+  minute: Int,
+  team: Size,
+  dates: Dates,
+) {
+  require draw.games.has(game), validity.is_on_ice(draw.leagues, game, minute)
+  require team == game.first or team == game.second
+  require draw.leagues[game.league].teams[team].away.has(dates)
+  claim not is_during(minute, dates)
+}
+
+spec fn is_during(minute: Int, dates: Dates) -> Bool {
+  calendar.day_of(dates.first) <= minute / (24 * 60) <= calendar.day_of(dates.last)
+}
+
+pub proof fn no_game_starts_out_of_season(draw: Draw, game: Game) {
+  require draw.games.has(game)
+  claim if draw.leagues[game.league].first_day is some(first) {
+    draw.date(game) is some(date) and first.day_number() <= date.day_number()
+  }
+
+  claim if draw.leagues[game.league].last_day is some(last) {
+    draw.date(game) is some(date) and date.day_number() <= last.day_number()
+  }
+}
+
+pub proof fn a_week_without_ice_is_no_bye(draw: Draw, league: Size, team: Size, bye: Int) {
+  require league < draw.leagues.size, team < draw.leagues[league].teams.size
+  require draw.leagues[league].first_day is not none, draw.bye_weeks(league, team).has(bye)
+  claim calendar.playing_weeks(draw.leagues[league]).get(bye) is some(week)
+    and calendar.is_playing_week(draw.leagues[league], week)
 }

@@ -110,7 +110,13 @@ proof fn a_booking_holds_one_game(
   require 0 <= league < leagues.size, can_be_played(leagues, games)
   claim games.count(game => starts_in(leagues, league, week, booking, game)) <= 1
 
-  last_minute = week * 7 * 24 * 60 + booking.begins + leagues[league].game_minutes - 1
+  on_calendar = if leagues[league].first_day is none {
+    week
+  } else {
+    calendar.playing_weeks(leagues[league]).get(week) else 0
+  }
+
+  last_minute = on_calendar * 7 * 24 * 60 + booking.begins + leagues[league].game_minutes - 1
   prove every game in games {
     if starts_in(leagues, league, week, booking, game) {
       validity.is_on_ice(leagues, game, last_minute)
