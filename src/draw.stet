@@ -8,10 +8,13 @@ import ./validity { Game }
 pub type Draw {
   pub readonly leagues: List<League>,
   pub readonly games: List<Game>,
-  minutes: List<Size>,
+  minutes: List<Size>,      // When each game begins.
+  fixed_weeks: List<Int?>,  // By league. These take long to count if there are many closures.
 }
   claim validity.is_valid(@leagues, @games)
   claim validity.are_beginnings(@leagues, @games, @minutes)
+  claim @fixed_weeks.size == @leagues.size
+    and every index, league in @leagues { @fixed_weeks[index] == calendar.season_length(league) }
 
 // Returns none if the games break a rule. They may come from the search, or from the organizer.
 pub fn Draw.of(leagues: [League], games: [Game]) -> Draw? {
@@ -19,7 +22,8 @@ pub fn Draw.of(leagues: [League], games: [Game]) -> Draw? {
   claim if result is some(draw) { draw.leagues == leagues and draw.games == games }
 
   if not validity.passes_check(leagues, games) { return none }
-  Draw { leagues, games, minutes: try validity.beginnings(leagues, games) }
+  minutes = try validity.beginnings(leagues, games)
+  Draw { leagues, games, minutes, fixed_weeks: leagues.map(calendar.fixed_weeks) }
 }
 
 // Returns the day on which one of the draw's games starts, or none if the leagues have no dates.
@@ -54,7 +58,7 @@ pub fn Draw.weeks(self, league: Size) -> Int {
     none => result == 0 or any game in @games { game.league == league and game.week == result - 1 }
   }
 
-  if calendar.fixed_weeks(@leagues[league]) is some(weeks) { return weeks }
+  if @fixed_weeks[league] is some(weeks) { return weeks }
   last = @games.filter(game => game.league == league).max_by(game => game.week) else return 0
   Int(last.week) + 1
 }
