@@ -12,6 +12,11 @@ cmp first again
 "$PROGRAM" "$example" --seed 2 > other
 if cmp -s first other; then exit 1; fi
 
+# The dated example has its 21 games, and none is in the holidays.
+"$PROGRAM" "$(dirname "$0")/../examples/dated.txt" > dated
+test "$(grep -c '202[78]-.* v ' dated)" = 21
+if grep -q '2027-12-2' dated; then exit 1; fi
+
 # With one start on Tuesdays, the two leagues don't fit.
 code=0
 grep -v late "$example" | "$PROGRAM" - > out 2> err || code=$?
