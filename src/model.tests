@@ -266,10 +266,11 @@ test "no draw ends its seasons without a length sooner than the one that's found
 
 test "seasons without a length get the fairest draw of the lengths that they come to" {
   set_time_limit(120s)
-  is_all_flexible = each(false, true)
+  (is_all_flexible, has_dates) = each((false, false), (true, false), (false, true))
   var with_late_games = 0
   for seed in 0..200 {
-    leagues = flexible_club(seed, is_all_flexible)
+    var leagues = flexible_club(seed, is_all_flexible)
+    if has_dates { leagues = clubs.dated(leagues, seed) }
     built = build(leagues, Options { effort: 1 }) catch _ { continue }
     fixed =
       List.filled_by(leagues.size, index => League { ..leagues[index], weeks: built.weeks(index) })
