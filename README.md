@@ -2,11 +2,13 @@
 
 A library and a small command that schedule a curling club's round robins across its sheets and
 start times. Teams that share a player never play at overlapping times, even in different leagues,
-and byes and late games are spread as evenly as the search can manage.
+and byes and late games are spread as evenly as the search can manage. Given dates, it puts
+the draw on the calendar, around closed ice and teams that are away.
 
     stet build
     tmp/main examples/club.txt
     tmp/main examples/club.txt --seed 2 --effort 50
+    tmp/main examples/dated.txt
 
 It prints each league's games, each team's late games and byes, and the players who are on several
 teams. Read that last list, since a misspelled name counts as another person. `--seed` gives another
@@ -19,7 +21,7 @@ output couldn't be written.
 
 A few leagues take about a second. A full week of 21 leagues of 16 teams takes about 10 seconds, and
 one league of 100 teams up to a minute. Many leagues without `weeks` on the same ice, or a season of
-hundreds of weeks, can take 20 to 40 seconds.
+hundreds of weeks, can take 20 to 40 seconds. So can a large club with thousands of `closed` lines.
 
 ## The file
 
@@ -43,21 +45,62 @@ hundreds of weeks, can take 20 to 40 seconds.
 | `game length` | Hours and minutes, up to 24:00. Include any time needed between games. |
 | `start` | A weekly start time, on the 24-hour clock. `late` marks it as late, and `on` limits it to some sheets. |
 | `team` | A team's name, and then its players, if they're known, with commas between them. |
-| `weeks` | Optional, up to 1000. Without it, the season is as short as the search can make it. If several such leagues compete for ice or players, that's only so of the longest. |
+| `weeks` | Optional, up to 1000. Without it or `last day`, the season is as short as the search can make it. If several such leagues compete for ice or players, that's only so of the one that ends last. |
 | `games per week` | Optional, up to 1000. The most that a team may play in a week, which is 1 by default. |
 
 Case, spacing, invisible characters and the style of an apostrophe or a hyphen don't matter in names,
 so "Ann McKay" is "ann mc kay". The same name is the same person, or the same sheet, in every league.
 
+## Dates
+
+    sheets: A, B, C
+    closed: 2027-12-20 to 2028-01-02
+
+    league: Open
+      first day: 2027-11-30
+      last day: 2028-01-25
+      closed: 2028-01-11 on A, B
+      game length: 2:15
+      start: Tue 18:30
+      team: Rocks
+      team: Brooms
+      away: Rocks: 2027-12-06 to 2027-12-12
+
+| Line | Meaning |
+|-|-|
+| `first day` | No game of this league starts before it. If the file has any of these four lines, every league needs this one. |
+| `last day` | Optional, in place of `weeks`. No game of this league starts after it. |
+| `closed` | A date, or a range with both ends included. `on` limits it to some sheets. Between `sheets` and the first league, it closes the ice to everyone. Within a league, it closes it to that league alone. |
+| `away` | One of this league's teams, and then a date or a range when it can't play. It may come before its `team` line. |
+
+Dates are from 2000 to 2099, and no two in a file may be more than 1,000 days apart. Closures and
+absences may repeat, overlap or lie outside the season. Each runs from midnight to midnight, and no
+minute of a game falls within it. So a game that runs past midnight needs the next day too, and one
+that ends at midnight doesn't. Clock changes are ignored.
+
+A league's playing weeks are the Monday-to-Sunday weeks in which it has a start, within its first and
+last days, with a sheet open for the whole game. Only those are numbered, from 1 in each league, and
+only those count toward `weeks` or can be byes. Absences and other leagues' games don't change which
+weeks they are, so a team that's away all week has a bye.
+
+Each games table then has a `Date` column, with the day on which the game starts. When the search gives
+up, it doesn't count the starts that are closed, and it blames a start on an absence before any other
+reason. examples/dated.txt is a whole club with dates.
+
 ## The library
 
 `scheduler.build(leagues)` takes the `League` values of src/club.stet, and returns a `Draw` or fails
-with a `NoDraw` that holds the reasons as data. A Draw has `games`, `weeks`, `bye_weeks` and
-`late_games`. Its weeks count from 0, and its teams and starts are positions in their league's lists.
-Asking about a league or a team that isn't there is a panic.
+with a `NoDraw` that holds the reasons as data. The calendar is each League's `first_day`,
+`last_day` and `closures`, and each Team's `away`. To close the ice to everyone, give every league that
+closure.
+
+A Draw has `games`, `date`, `weeks`, `bye_weeks` and `late_games`. Its weeks are each league's playing
+weeks, counted from 0, and its teams and starts are positions in their league's lists. Asking about a
+league, a team or a game that isn't there is a panic.
 `Draw.of(leagues, games)` checks a draw that was edited by hand, in which the games, and each game's
-two teams, may be in any order. `club_file.parse` reads the file, and `report` writes the text.
-examples/library.stet is a whole program that uses it.
+two teams, may be in any order. It refuses one that breaks any rule, including the calendar's.
+`club_file.parse` reads the file, and `report` writes the text. examples/library.stet is a whole
+program that uses it.
 
 The search places games one at a time and evicts those in the way (src/placing.stet), and shortens
 any seasons that grew too long (src/seasons.stet). It then moves chains of games, and keeps each
@@ -66,42 +109,51 @@ change that's no less fair (src/balancing.stet, src/fairness.stet).
 ## What's proved, and what's tested
 
 The proofs start at the `League` values that `build` is given, and end at the `Draw` or `NoDraw` that
-it gives back. They take two players, or two sheets, to be the same if their keys are. They don't
-show that `build` finishes, or that it never panics.
+it gives back. They take two players, or two sheets, to be the same if their keys are, and the
+calendar to end with the year 9999. They don't show that `build` finishes, or that it never panics.
 
 **Checked on every call.** The search itself isn't proved. Its answer goes through a check, and it's
 proved that no Draw can be made without passing it, and that it accepts exactly the draws in which:
 - every team meets every other in its league once, and nobody else
-- no sheet, team or player is in two games in the same minute, and nobody is on both sides of one
+- no sheet, team or player is in two games in the same minute, whenever each league begins, and
+  nobody is on both sides of one
 - every game is at one of its league's start times and sheets, within its season and weekly limit
+- no minute of a game is on a closed sheet, or while either team is away, and every game starts within
+  its league's first and last days
+- every league has a first day, if any has a date
 
 **Proved.**
-- A Draw's bye weeks and late counts are those of its games.
+- A Draw's bye weeks and late counts are those of its games. With dates, only playing weeks are
+  numbered, so a week without ice for a league is nobody's bye.
+- A game's date is the day on which the check took it to start, and is on its start's day of the week.
 - When `build` says that no draw is possible, there is none. It gives at least one reason, and the
   names and numbers in each are true of one of the leagues: the player whom opponents share, the lack
-  of ice, or the games and weeks of a season that's too short. No arrangement of that league's games
-  could beat the weekly limit that the reason gives. The weeks that it asks for are needed, but may
-  not be enough.
-- If opponents share a player, or a league with a game to play has no ice, `build` says that no draw
-  is possible. Other clubs that have no draw may only get "No draw was found".
+  of ice or of a first day, or the games and playing weeks of a season that's too short. No arrangement
+  of that league's games could beat the weekly limit that the reason gives. The weeks that it asks for
+  are needed, but may not be enough.
+- If opponents share a player, or a league with a game to play has no start with a sheet, `build` says
+  that no draw is possible. Other clubs that have no draw may only get "No draw was found".
 
 **Only tested.**
-- That the search finds a draw and makes it even. On 150 tiny clubs, and on the same clubs with their
-  times moved by a minute, it matches a model that tries every draw. It isn't exhaustive, so on a
-  very tight club it can miss a draw, or the fairest one.
+- That the search finds a draw and makes it even. On 150 tiny clubs, on the same clubs with their
+  times moved by a minute, and on 300 with dates, it matches a model that tries every draw. It isn't
+  exhaustive, so on a very tight club it can miss a draw, or the fairest one.
 - That seasons without `weeks` are short and even. On 200 tiny clubs, with one such season and with
   all of them, the model can't end the longest sooner, or find a fairer draw of the same lengths. A
-  few larger clubs are compared with lengths that were worked out by hand.
+  few larger clubs are compared with lengths that were worked out by hand. With dates, the model can't
+  end the last such season in an earlier week, or two on the same ice on an earlier day. Fairness is
+  then compared only where there's one such season.
 - That a season without `weeks` doesn't take long to wait for ice or a player, on five timed clubs.
-- The reasons under "No draw was found". On drawn clubs, the leftover games, each reason and each
-  count match a model that works from the games of the best attempt.
-- That the weekly limit of a league's ice is no higher than its starts allow, which decides whether a
-  short season is called impossible or is left to the search.
+- The reasons under "No draw was found". On drawn clubs, with dates and without, the leftover games,
+  each reason and each count match a model that works from the games of the best attempt.
+- That the weekly limit of a league's ice is no higher than its starts allow with nothing closed, which
+  decides whether a short season is called impossible or is left to the search.
 - Reading the file. Drawn clubs are written in the ways that the format allows, and have to be read
   back exactly. With a comment at a line's end, or a common slip for a comma, they have to be refused
-  or keep their ice and players.
-- Printing. The games and counts that are printed for drawn clubs are compared with their draws. The
-  list of shared players and the wording of the reasons are tried on samples.
+  or keep their ice, players and dates.
+- Printing. The games, dates and counts that are printed for drawn clubs are compared with their draws,
+  and a large club's printed text is checked against its calendar. The list of shared players and the
+  wording of the reasons are tried on samples.
 - Deciding that two names are the same. Drawn names are typed in many ways, and have to match just
   when their letters do.
 - Refusing counts for a team that isn't there.

@@ -1,12 +1,17 @@
 // Builds a draw by calling the library, with no file.
-import /src/club { League, Player, Sheet, Start, Team }
+import time { Date }
+import /src/club { Closure, ClubDate, Dates, League, Player, Sheet, Start, Team }
 import /src/report
 import /src/scheduler
+
+fn day(text: Str) -> ClubDate { Date.parse(text) else panic("this date exists") }
 
 fn main() -> u8 {
   league = League {
     name: "Open",
     game_minutes: 120,
+    first_day: day("2027-12-14"),
+    closures: [Closure { dates: Dates { first: day("2027-12-20"), last: day("2028-01-02") } }],
     starts: [Start { day: :tuesday, minute: 19 * 60, sheets: [Sheet("A"), Sheet("B")] }],
     teams: [
       Team { name: "Rocks", players: [Player("Ann Lee")] },
@@ -22,7 +27,10 @@ fn main() -> u8 {
 
   for game in draw.games {
     (first, second) = (league.teams[game.first], league.teams[game.second])
-    Console.print("Week {game.week + 1}, sheet {game.sheet.name}: {first.name} v {second.name}")
+    date = draw.date(game) else panic("the league has a first day")
+    Console.print(
+      "Week {game.week + 1}, {date}, sheet {game.sheet.name}: {first.name} v {second.name}"
+    )
   }
 
   Console.print("Rocks have {draw.bye_weeks(league: 0, team: 0).size.with_noun("bye")}.")
