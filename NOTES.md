@@ -1,10 +1,7 @@
 # Notes
 
 ## Open questions
-- **Is "ends as early" meant to the day?** It's taken so. Where dated leagues with neither `weeks` nor
-  `last day` compete, the last of their games is on as early a date as the search can manage, even if
-  a later night of that week would have saved a late game. A league that competes with no other such
-  league only gets as few weeks as it can, as it does without dates.
+None.
 
 ## Rules that must always hold
 1. We play every other team in our league exactly once, and nobody else.
@@ -20,6 +17,10 @@
 7. We never play on ice that's closed, while either team is away, or starting outside our league's
    first and last days.
 8. A week without ice for our league is nobody's bye.
+9. Our game lasts as long as its start says, or as long as our league says if the start gives no
+   length. Every rule above goes by that length.
+10. A file that gives no start a length gets the draw that it got before starts could have one, for
+    the same seed.
 
 ## Other rules
 - A week runs from Monday to Sunday. Without dates, every league starts in the same week. With them,
@@ -34,6 +35,10 @@
   or players are lengthened together, and don't take turns. The one that ends last ends as early as
   the search can make it, even if another has to be longer for that. Leagues whose seasons don't meet
   on the calendar don't compete.
+- With dates, that's to the day: the last game of such competing leagues is on as early a date as the
+  search can manage, even if a later night of that week would have saved a late game. A league that
+  competes with no other such league only gets as few weeks as it can, as it does without dates.
+- Short and long games aren't shared out evenly among a league's teams.
 - Counts are evened within each league. After that, the search prefers fewer late games and byes,
   shared across leagues, and last of all it avoids long runs of byes.
 - A late game is added just to even the counts, until a league's teams are within one of each other,
@@ -47,6 +52,8 @@
 - A player's name can't contain `,` `:` `#` `;` `&` `/` `+` `|` or the word "and". A sheet's name can
   contain `#` only if every sheet's does. A team with a roster can't have `#` and then a space in its
   name.
+- All that follows a start's `on` is sheets' names. So a `for` there is refused as a sheet that the
+  club doesn't have, unless it's part of a sheet's name.
 - Dates that are too far apart, or both `weeks` and `last day`, are blamed on the later line. A last day
   before the first is blamed on `last day`, and a missing `first day` on the `league` line.
 - The limits on dates are on those that are given. A season may run on past them.
