@@ -10,8 +10,8 @@ pub data WeeklyLimit { games: Int, cause: Cause }
 
 pub type Cause = ice | teams
 
-// A sheet's key, and the minute of the week at which a game begins on it.
-data Booking { sheet: Text, begins: Int }
+// A sheet's key, and the minute of the week that's the last of a game on it.
+data Booking { sheet: Text, last_minute: Int }
 
 // This leaves out other leagues, the calendar, and games that run into the next week, so it's never
 // too low.
@@ -28,26 +28,26 @@ pub fn weekly_limit(league: League) -> WeeklyLimit {
   }
 }
 
-// A league's games are all as long, so a sheet holds the most if each starts as soon as it can.
+// A sheet holds the most games if each is the one that leaves it free soonest.
 fn fill_a_week(league: League) -> List<Booking> {
   claim is_full(league, result)
   claim (result.size > 0) == has_ice(league)
 
   var bookings = List<Booking>()
-  in_order = league.starts.sorted_by(each => each.minute_of_week())
+  in_order = league.starts.sorted_by(each => each.minute_of_week() + league.game_minutes)
   for done, start in in_order {
     invariant every earlier in in_order[..done] {
       every sheet in earlier.sheets { is_taken(league, bookings, earlier, sheet.key) }
     }
 
     begins = start.minute_of_week()
+    last_minute = begins + league.game_minutes - 1
     for sheet in start.sheets {
       is_booked = bookings.any(booking => {
-        booking.sheet == sheet.key
-          and booking.begins <= begins < booking.begins + league.game_minutes
+        booking.sheet == sheet.key and begins <= booking.last_minute <= last_minute
       })
 
-      if not is_booked { bookings.push(Booking { sheet: sheet.key, begins }) }
+      if not is_booked { bookings.push(Booking { sheet: sheet.key, last_minute }) }
     }
   }
 
@@ -73,7 +73,7 @@ pub spec fn is_limit_of(league: League, limit: WeeklyLimit) -> Bool {
   }
 }
 
-// Each of the league's sheets is in use at each of its start times.
+// Any game that the league could play would be on a booking's sheet in its last minute.
 spec fn is_full(league: League, bookings: [Booking]) -> Bool {
   every start in league.starts {
     every sheet in start.sheets { is_taken(league, bookings, start, sheet.key) }
@@ -86,7 +86,7 @@ spec fn is_taken(league: League, bookings: [Booking], start: Start, sheet: Text)
 
 spec fn takes(league: League, booking: Booking, start: Start, sheet: Text) -> Bool {
   minute = Int(start.day) * 24 * 60 + start.minute
-  booking.sheet == sheet and booking.begins <= minute < booking.begins + league.game_minutes
+  booking.sheet == sheet and minute <= booking.last_minute < minute + league.game_minutes
 }
 
 // The games break no rule, except that some pairings may be missing or repeated.

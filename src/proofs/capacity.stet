@@ -38,7 +38,7 @@ proof fn sides_are_limited(games: [Game], league: Int, week: Int, teams: Int, ea
   }
 }
 
-// Every game starts during one of the bookings, and no two start during the same one.
+// Every game runs into one of the bookings, and no two run into the same one.
 proof fn ice_limits_a_week(
   leagues: [League],
   games: [Game],
@@ -54,25 +54,25 @@ proof fn ice_limits_a_week(
   bookings_hold_a_game_each(leagues, games, league, week, bookings)
   prove every game in games {
     if game.league == league and game.week == week {
-      starts_in_any(leagues, league, week, bookings, game)
+      runs_into_any(leagues, league, week, bookings, game)
     }
   }
 }
 
-spec fn starts_in(leagues: [League], index: Int, week: Int, booking: Booking, game: Game) -> Bool {
+spec fn runs_into(leagues: [League], index: Int, week: Int, booking: Booking, game: Game) -> Bool {
   league = leagues.get(index) else return false
   start = league.starts.get(game.start) else return false
   game.league == index and game.week == week and takes(league, booking, start, game.sheet.key)
 }
 
-spec fn starts_in_any(
+spec fn runs_into_any(
   leagues: [League],
   league: Int,
   week: Int,
   bookings: [Booking],
   game: Game,
 ) -> Bool {
-  any booking in bookings { starts_in(leagues, league, week, booking, game) }
+  any booking in bookings { runs_into(leagues, league, week, booking, game) }
 }
 
 proof fn bookings_hold_a_game_each(
@@ -84,22 +84,22 @@ proof fn bookings_hold_a_game_each(
 ) {
   require 0 <= league < leagues.size, can_be_played(leagues, games)
   decreases bookings.size
-  claim games.count(game => starts_in_any(leagues, league, week, bookings, game)) <= bookings.size
+  claim games.count(game => runs_into_any(leagues, league, week, bookings, game)) <= bookings.size
 
   if bookings.size > 0 {
     rest = bookings[1..]
     bookings_hold_a_game_each(leagues, games, league, week, rest)
     a_booking_holds_one_game(leagues, games, league, week, bookings[0])
     prove every game in games {
-      if starts_in_any(leagues, league, week, bookings, game) {
-        starts_in(leagues, league, week, bookings[0], game)
-          or starts_in_any(leagues, league, week, rest, game)
+      if runs_into_any(leagues, league, week, bookings, game) {
+        runs_into(leagues, league, week, bookings[0], game)
+          or runs_into_any(leagues, league, week, rest, game)
       }
     }
   }
 }
 
-// Any game that starts during a booking is still on its sheet in the booking's last minute.
+// Any two games that run into a booking would both be on its sheet in its last minute.
 proof fn a_booking_holds_one_game(
   leagues: [League],
   games: [Game],
@@ -108,7 +108,7 @@ proof fn a_booking_holds_one_game(
   booking: Booking,
 ) {
   require 0 <= league < leagues.size, can_be_played(leagues, games)
-  claim games.count(game => starts_in(leagues, league, week, booking, game)) <= 1
+  claim games.count(game => runs_into(leagues, league, week, booking, game)) <= 1
 
   on_calendar = if leagues[league].first_day is none {
     week
@@ -116,17 +116,17 @@ proof fn a_booking_holds_one_game(
     calendar.playing_weeks(leagues[league]).get(week) else 0
   }
 
-  last_minute = on_calendar * 7 * 24 * 60 + booking.begins + leagues[league].game_minutes - 1
+  last_minute = on_calendar * 7 * 24 * 60 + booking.last_minute
   prove every game in games {
-    if starts_in(leagues, league, week, booking, game) {
+    if runs_into(leagues, league, week, booking, game) {
       validity.is_on_ice(leagues, game, last_minute)
     }
   }
 
   prove every i in 0..games.size {
     every j in 0..i {
-      not (starts_in(leagues, league, week, booking, games[i])
-        and starts_in(leagues, league, week, booking, games[j]))
+      not (runs_into(leagues, league, week, booking, games[i])
+        and runs_into(leagues, league, week, booking, games[j]))
     }
   }
 }
