@@ -94,7 +94,7 @@ fn Board.add_league(edit self, league: League) {
   for index, start in league.starts {
     if start.sheets.is_empty() { continue }
     begins = start.minute_of_week()
-    ends = begins + league.game_minutes
+    ends = begins + league.minutes_at(start)
     sheets = start.sheets.map(sheet => @sheet_number(sheet))
     starts.push(@starts.size)
     @starts.push(StartEntry { index, begins, ends, is_late: start.is_late, sheets })
@@ -158,13 +158,14 @@ fn Board.lay_out(edit self, league: Int, end: Int) {
 
 fn Board.new_slot(self, league: Int, week: Int, start: Int) -> Slot {
   given = @given[league]
+  given_start = given.starts[@starts[start].index]
   begins = (@first_week + week) * minutes_per_week + @starts[start].begins
   Slot {
     sheets: @starts[start].sheets.filter(
-      sheet => calendar.check_open(given, begins, @sheets[sheet].key)
+      sheet => calendar.check_open(given, given_start, begins, @sheets[sheet].key)
     ),
     away: @leagues[league].teams.filter(
-      team => calendar.check_away(given, begins, given.teams[@teams[team].index])
+      team => calendar.check_away(given, given_start, begins, given.teams[@teams[team].index])
     ),
   }
 }

@@ -17,30 +17,35 @@ pub spec fn minute_in(week: Int, start: Start) -> Int {
   ((week * 7 + Int(start.day)) * 24) * 60 + start.minute
 }
 
-// Some minute of a game that begins then falls within the dates.
-pub spec fn falls_within(league: League, begins: Int, dates: Dates) -> Bool {
+// The minutes that a game at that start lasts.
+pub spec fn game_length(league: League, start: Start) -> Int {
+  if start.game_minutes is some(minutes) { minutes } else { league.game_minutes }
+}
+
+// Some minute of a game at that start, which begins then, falls within the dates.
+pub spec fn falls_within(league: League, start: Start, begins: Int, dates: Dates) -> Bool {
   begins < (day_of(dates.last) + 1) * 24 * 60
-    and day_of(dates.first) * 24 * 60 < begins + league.game_minutes
+    and day_of(dates.first) * 24 * 60 < begins + game_length(league, start)
 }
 
 // A game may begin then on this sheet: it starts within the league's days, and meets no closure.
-pub spec fn is_open(league: League, begins: Int, sheet: Text) -> Bool {
+pub spec fn is_open(league: League, start: Start, begins: Int, sheet: Text) -> Bool {
   (if league.first_day is some(first) { day_of(first) * 24 * 60 <= begins })
     and (if league.last_day is some(last) { begins < (day_of(last) + 1) * 24 * 60 })
     and (every closure in league.closures {
-      if falls_within(league, begins, closure.dates) {
+      if falls_within(league, start, begins, closure.dates) {
         closure.sheets is some(closed) and every each in closed { each.key != sheet }
       }
     })
 }
 
-pub spec fn is_away(league: League, begins: Int, team: Team) -> Bool {
-  any dates in team.away { falls_within(league, begins, dates) }
+pub spec fn is_away(league: League, start: Start, begins: Int, team: Team) -> Bool {
+  any dates in team.away { falls_within(league, start, begins, dates) }
 }
 
 pub spec fn is_playing_week(league: League, week: Int) -> Bool {
   any start in league.starts {
-    any sheet in start.sheets { is_open(league, minute_in(week, start), sheet.key) }
+    any sheet in start.sheets { is_open(league, start, minute_in(week, start), sheet.key) }
   }
 }
 
@@ -71,22 +76,22 @@ pub spec fn season_length(league: League) -> Int? {
   }
 }
 
-fn meets(league: League, begins: Int, dates: Dates) -> Bool {
+fn meets(league: League, start: Start, begins: Int, dates: Dates) -> Bool {
   proved require 0 <= begins
-  claim result == falls_within(league, begins, dates)
+  claim result == falls_within(league, start, begins, dates)
 
   begins / minutes_per_day <= day_of(dates.last)
-    and day_of(dates.first) <= (begins + league.game_minutes - 1) / minutes_per_day
+    and day_of(dates.first) <= (begins + league.minutes_at(start) - 1) / minutes_per_day
 }
 
-pub fn check_open(league: League, begins: Size, sheet: Str) -> Bool {
-  claim result == is_open(league, begins, sheet)
+pub fn check_open(league: League, start: Start, begins: Size, sheet: Str) -> Bool {
+  claim result == is_open(league, start, begins, sheet)
 
   day = begins / minutes_per_day
   if league.first_day is some(first) and day < day_of(first) { return false }
   if league.last_day is some(last) and day > day_of(last) { return false }
   not league.closures.any(closure => {
-    meets(league, begins, closure.dates)
+    meets(league, start, begins, closure.dates)
       and (if closure.sheets is some(closed) {
         closed.any(each => each.key == sheet)
       } else {
@@ -95,10 +100,10 @@ pub fn check_open(league: League, begins: Size, sheet: Str) -> Bool {
   })
 }
 
-pub fn check_away(league: League, begins: Size, team: Team) -> Bool {
-  claim result == is_away(league, begins, team)
+pub fn check_away(league: League, start: Start, begins: Size, team: Team) -> Bool {
+  claim result == is_away(league, start, begins, team)
 
-  team.away.any(dates => meets(league, begins, dates))
+  team.away.any(dates => meets(league, start, begins, dates))
 }
 
 fn check_playing_week(league: League, week: Size) -> Bool {
@@ -106,7 +111,7 @@ fn check_playing_week(league: League, week: Size) -> Bool {
 
   league.starts.any(start => {
     begins = week * minutes_per_week + start.minute_of_week()
-    start.sheets.any(sheet => check_open(league, begins, sheet.key))
+    start.sheets.any(sheet => check_open(league, start, begins, sheet.key))
   })
 }
 

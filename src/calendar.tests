@@ -43,10 +43,23 @@ test "a game that runs past midnight needs the next day, and one that ends at mi
   }
 
   league.teams[0].away = [day("2027-10-05")]
-  begins = day_of(date("2027-10-04")) * minutes_per_day + 18 * 60
-  expect check_open(league, begins, "a") == not is_met
-  expect check_away(league, begins, league.teams[0]) == is_met
-  expect check_open(League { ..league, closures: [], last_day: date("2027-10-04") }, begins, "a")
+  (start, begins) = (league.starts[0], day_of(date("2027-10-04")) * minutes_per_day + 18 * 60)
+  expect check_open(league, start, begins, "a") == not is_met
+  expect check_away(league, start, begins, league.teams[0]) == is_met
+  expect check_open(
+    League { ..league, closures: [], last_day: date("2027-10-04") },
+    start,
+    begins,
+    "a",
+  )
+}
+
+test "it's a start's own length that decides whether its week is played" {
+  (of_league, of_start, first) =
+    each((24 * 60, 6 * 60, "2027-10-04"), (1, 6 * 60 + 1, "2027-10-11"))
+  var league = League { ..mondays(), closures: [Closure { dates: day("2027-10-05") }] }
+  (league.game_minutes, league.starts[0].game_minutes) = (of_league, of_start)
+  expect first_mondays(league)[0] == first
 }
 
 test "a season's length is in playing weeks" {

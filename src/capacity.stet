@@ -34,14 +34,14 @@ fn fill_a_week(league: League) -> List<Booking> {
   claim (result.size > 0) == has_ice(league)
 
   var bookings = List<Booking>()
-  in_order = league.starts.sorted_by(each => each.minute_of_week() + league.game_minutes)
+  in_order = league.starts.sorted_by(each => each.minute_of_week() + league.minutes_at(each))
   for done, start in in_order {
     invariant every earlier in in_order[..done] {
       every sheet in earlier.sheets { is_taken(league, bookings, earlier, sheet.key) }
     }
 
     begins = start.minute_of_week()
-    last_minute = begins + league.game_minutes - 1
+    last_minute = begins + league.minutes_at(start) - 1
     for sheet in start.sheets {
       is_booked = bookings.any(booking => {
         booking.sheet == sheet.key and begins <= booking.last_minute <= last_minute
@@ -86,7 +86,8 @@ spec fn is_taken(league: League, bookings: [Booking], start: Start, sheet: Text)
 
 spec fn takes(league: League, booking: Booking, start: Start, sheet: Text) -> Bool {
   minute = Int(start.day) * 24 * 60 + start.minute
-  booking.sheet == sheet and minute <= booking.last_minute < minute + league.game_minutes
+  booking.sheet == sheet
+    and minute <= booking.last_minute < minute + calendar.game_length(league, start)
 }
 
 // The games break no rule, except that some pairings may be missing or repeated.

@@ -32,7 +32,13 @@ pub type Sheet { pub readonly name: Text, pub readonly key: Text }
 pub fn Sheet.new(name: Str) -> Sheet { Sheet { name, key: name_key(name) } }
 
 // A time at which a league may start games each week, and the sheets that it may use then.
-pub data Start { day: Day, minute: MinuteOfDay, sheets: List<Sheet>, is_late: Bool = false }
+pub data Start {
+  day: Day,
+  minute: MinuteOfDay,
+  sheets: List<Sheet>,
+  is_late: Bool = false,
+  game_minutes: GameMinutes? = none,  // Without this, its games are as long as its league says.
+}
 
 pub fn Start.minute_of_week(self) -> Int { Int(@day) * minutes_per_day + @minute }
 
@@ -80,6 +86,11 @@ pub data League {
   first_day: ClubDate? = none,       // Every league needs this, if any league has a date.
   last_day: ClubDate? = none,
   closures: List<Closure> = [],  // These include the whole club's.
+}
+
+// Returns how long a game at that start lasts.
+pub fn League.minutes_at(self, start: Start) -> GameMinutes {
+  start.game_minutes else @game_minutes
 }
 
 // With neither `weeks` nor a last day, the season is as short as the search can make it.

@@ -2,6 +2,7 @@ import ./club { Closure, Sheet }
 import ./clubs
 import ./leftovers { Block, Reason }
 import ./reasons
+import ./report
 import ./samples
 
 const quick = Options { effort: 1 }
@@ -239,4 +240,32 @@ test "competing seasons end on the earliest day, and a season by itself avoids l
   expect build([open], options).games.map(game => game.start) == [0]
   expect build([open, League { ..open, name: "Mixed" }], options).games.map(game => game.start)
     == [1, 1]
+}
+
+test "two short games take the place of a long one that starts before them" {
+  var league = samples.league("Open", 4, sheets: 1, starts: 3, weeks: none)
+  league.starts[0].game_minutes = 6 * 60
+  built = build([League { ..league, weeks: each<Int?>(none, 3) }], quick)
+  expect built.weeks(0) == 3 and built.games.all(game => game.start > 0)
+
+  limit = capacity.WeeklyLimit { games: 1, cause: :ice }
+  (league.weeks, league.starts[1].game_minutes) = (3, 2 * 60 + 1)
+  expect obstacles.find([league]) == [
+    :season_too_short("Open", obstacles.Shortfall { games: 6, weeks: 3, fewest_weeks: 6, limit }),
+  ]
+}
+
+test "it makes no difference whether a length is the league's or each start's" (seed: u32) {
+  leagues = if each(false, true) { clubs.with_dates(seed) } else { clubs.to_the_minute(seed) }
+  moved = leagues.map(league => League {
+    ..league,
+    starts: league.starts.map(start => club.Start { ..start, game_minutes: league.game_minutes }),
+    game_minutes: if seed % 4 < 2 { 1 } else { 24 * 60 },
+  })
+
+  expect printed(moved) == printed(leagues)
+}
+
+fn printed(leagues: [League]) -> Text {
+  report.describe(build(leagues, quick) catch failure { return report.explain(failure) })
 }

@@ -34,12 +34,13 @@ pub spec fn is_offered(leagues: [League], game: Game) -> Bool {
 
 pub spec fn keeps_to_the_calendar(leagues: [League], game: Game) -> Bool {
   league = leagues.get(game.league) else return false
+  start = league.starts.get(game.start) else return false
   first = league.teams.get(game.first) else return false
   second = league.teams.get(game.second) else return false
   begins = beginning(leagues, game) else return false
-  calendar.is_open(league, begins, game.sheet.key)
-    and not calendar.is_away(league, begins, first)
-    and not calendar.is_away(league, begins, second)
+  calendar.is_open(league, start, begins, game.sheet.key)
+    and not calendar.is_away(league, start, begins, first)
+    and not calendar.is_away(league, start, begins, second)
 }
 
 // A league without a first day can't be compared with dates, whether they're its own or another's.
@@ -71,8 +72,9 @@ pub spec fn games_in_week(games: [Game], league: Int, team: Int, week: Int) -> I
 // Says whether the game is being played in that minute of the calendar.
 pub spec fn is_on_ice(leagues: [League], game: Game, minute: Int) -> Bool {
   league = leagues.get(game.league) else return false
+  start = league.starts.get(game.start) else return false
   begins = beginning(leagues, game) else return false
-  begins <= minute < begins + league.game_minutes
+  begins <= minute < begins + calendar.game_length(league, start)
 }
 
 pub spec fn is_on_roster(leagues: [League], league_index: Int, team_index: Int, key: Text) -> Bool {
@@ -200,9 +202,10 @@ fn check_calendar(leagues: [League], games: [Game], minutes: [Size]) -> Bool {
 
   for index, game in games {
     (league, begins) = (leagues[game.league], minutes[index])
-    if not calendar.check_open(league, begins, game.sheet.key)
-        or calendar.check_away(league, begins, league.teams[game.first])
-        or calendar.check_away(league, begins, league.teams[game.second]) {
+    start = league.starts[game.start]
+    if not calendar.check_open(league, start, begins, game.sheet.key)
+        or calendar.check_away(league, start, begins, league.teams[game.first])
+        or calendar.check_away(league, start, begins, league.teams[game.second]) {
       return false
     }
   }
@@ -274,8 +277,8 @@ fn clash(leagues: [League], a: Game, a_begins: Size, b: Game, b_begins: Size) ->
   claim result == not can_both_be_played(leagues, a, b)
 
   later = max(a_begins, b_begins)
-  if later >= a_begins + leagues[a.league].game_minutes { return false }
-  if later >= b_begins + leagues[b.league].game_minutes { return false }
+  if later >= a_begins + length_of(leagues, a) { return false }
+  if later >= b_begins + length_of(leagues, b) { return false }
 
   prove is_on_ice(leagues, a, later) and is_on_ice(leagues, b, later)
   a.sheet.key == b.sheet.key
@@ -285,6 +288,11 @@ fn clash(leagues: [League], a: Game, a_begins: Size, b: Game, b_begins: Size) ->
     or share_player(leagues, a.league, a.first, b.league, b.second)
     or share_player(leagues, a.league, a.second, b.league, b.first)
     or share_player(leagues, a.league, a.second, b.league, b.second)
+}
+
+fn length_of(leagues: [League], game: Game) -> Int {
+  league = leagues[game.league]
+  league.minutes_at(league.starts[game.start])
 }
 
 fn share_player(leagues: [League], league_a: Size, a: Size, league_b: Size, b: Size) -> Bool {

@@ -142,3 +142,26 @@ test "if any league has a date, all need a first day" {
 
   expect not passes_check(leagues, valid_games())
 }
+
+test "a game holds its sheet and its players for as long as its start says" {
+  (of_league, of_start, passes) = each((24 * 60, 120, true), (1, 121, false))
+  (sheet, player) = each(("A", "Di"), ("B", "Ann"))
+  var leagues = club_file.parse(sample.replace("ANN", player)), games = valid_games()
+  (leagues[0].game_minutes, leagues[0].starts[0].game_minutes) = (of_league, of_start)
+  games[3] = Game { ..games[3], week: 0, start: 1, sheet: Sheet(sheet) }
+  expect passes_check(leagues, games) == passes
+  expect passes_check(leagues, games.reversed()) == passes
+}
+
+test "a game needs the next day only if its own start's length reaches it" {
+  (start, minutes, passes) = each((1, 30, true), (1, 31, false), (0, 30, false))
+  var leagues = dated()
+  leagues[0].starts[start].game_minutes = minutes
+  if each(true, false) {
+    leagues[0].closures = [Closure { dates: day("2027-10-25"), sheets: [Sheet("A")] }]
+  } else {
+    leagues[0].teams[1].away = [day("2027-10-25")]
+  }
+
+  expect passes_check(leagues, valid_games()) == passes
+}
