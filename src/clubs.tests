@@ -122,3 +122,35 @@ pub fn dated(take leagues: List<League>, seed: Int) -> List<League> {
 pub fn with_dates(seed: Int) -> List<League> {
   dated(if seed % 2 == 0 { on_the_hour(seed) } else { to_the_minute(seed) }, seed)
 }
+
+// Gives most starts a length of their own, so that a long game may outlast one that starts later.
+// Some leagues get a third start, which may repeat another's time, as a caller's may.
+pub fn with_lengths(take leagues: List<League>, seed: Int) -> List<League> {
+  var rng = random.stream(seed, 3)
+  for edit league in leagues {
+    if league.teams.size < 4 and rng.chance(0.3) {
+      (day, hour) = times[rng.below(times.size)]
+      league.starts.push(Start { ..league.starts[0], day, minute: hour * 60 })
+    }
+
+    for edit start in league.starts {
+      if rng.chance(0.7) {
+        start.game_minutes = [1, 59, 60, 60, 61, 120, 121, 180, 24 * 60][rng.below(9)]
+      }
+    }
+  }
+
+  leagues
+}
+
+// Each league has three starts on the same sheet, so that it's their lengths that decide what fits.
+pub fn on_one_sheet(seed: Int) -> List<League> {
+  var rng = random.stream(seed, 4), leagues = on_the_hour(seed)
+  for edit league in leagues {
+    league.starts = rng.sample(times, 3).map(((day, hour)) => {
+      Start { day, minute: hour * 60, sheets: [Sheet("A")], is_late: rng.chance(0.5) }
+    })
+  }
+
+  leagues
+}

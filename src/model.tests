@@ -18,9 +18,16 @@ pub data Booking {
 
 fn plus(date: Date, days: Int) -> Date { date.plus_days(days) else panic("it's near the present") }
 
+fn length(league: League, start: Start) -> Int {
+  match start.game_minutes {
+    some(its_own) => its_own
+    none => league.game_minutes
+  }
+}
+
 // A game is at most a day long, so it's only on the days of its first and last minutes.
 fn is_during(league: League, date: Date, start: Start, dates: Dates) -> Bool {
-  days = [date, plus(date, (start.minute + league.game_minutes - 1) / (24 * 60))]
+  days = [date, plus(date, (start.minute + length(league, start) - 1) / (24 * 60))]
   days.any(day => dates.first <= day and day <= dates.last)
 }
 
@@ -77,7 +84,7 @@ pub fn booking(league: League, a: Team, b: Team, week: Int, start: Start, sheet:
     teams: [a.name, b.name],
     people: roster(a) + roster(b) + [a.name, b.name],
     week,
-    minutes: (first, first + league.game_minutes - 1),
+    minutes: (first, first + length(league, start) - 1),
     sheet: sheet.name.lower_ascii(),
     is_late: start.is_late,
   }
@@ -204,6 +211,30 @@ test "a tiny club with dates gets a draw whenever it has one, and the fairest" {
   expect 80 <= with_a_draw <= 220
 }
 
+test "a tiny club whose starts have lengths gets a draw whenever it has one, and the fairest" {
+  set_time_limit(120s)
+  has_dates = each(false, true)
+  var with_a_draw = 0, changed = 0
+  for seed in 0..200 {
+    var leagues = clubs.with_lengths(clubs.on_one_sheet(seed), seed)
+    if has_dates { leagues = clubs.dated(leagues, seed) }
+    var booked = List<Booking>()
+    best = fairest(leagues, choices_of(leagues), edit booked)
+    expect (seed, library_result(leagues)) == (seed, best)
+    if best is not none { with_a_draw += 1 }
+
+    without = leagues.map(league => League {
+      ..league,
+      starts: league.starts.map(start => Start { ..start, game_minutes: none }),
+    })
+
+    if library_result(without) != best { changed += 1 }
+  }
+
+  // The lengths have to matter often, or this would show little.
+  expect 50 <= with_a_draw <= 150 and changed >= 15
+}
+
 test "a tiny club always gets a draw if its seasons may grow" (seed: u32, is_on_the_hour: Bool) {
   club = if is_on_the_hour { clubs.on_the_hour(seed) } else { clubs.to_the_minute(seed) }
   leagues = club.map(league => League { ..league, weeks: none })
@@ -241,10 +272,11 @@ fn flexible_club(seed: Int, is_all_flexible: Bool) -> List<League> {
 
 test "no draw ends its seasons without a length sooner than the one that's found" {
   set_time_limit(120s)
-  is_all_flexible = each(false, true)
+  (is_all_flexible, has_lengths) = (each(false, true), each(false, true))
   var beyond_the_teams_need = 0
   for seed in 0..200 {
-    leagues = flexible_club(seed, is_all_flexible)
+    var leagues = flexible_club(seed, is_all_flexible)
+    if has_lengths { leagues = clubs.with_lengths(leagues, seed) }
     built = build(leagues, Options { effort: 1 }) catch _ {
       // A season that may grow can wait for the others to end, so some league has no draw by
       // itself.
@@ -295,10 +327,11 @@ fn last_date(built: Draw) -> Date {
 
 test "no draw ends its dated seasons without a length in an earlier week" {
   set_time_limit(120s)
-  is_all_flexible = each(false, true)
+  (is_all_flexible, has_lengths) = (each(false, true), each(false, true))
   var lengthened = 0
   for seed in 0..200 {
-    leagues = clubs.dated(flexible_club(seed, is_all_flexible), seed)
+    var leagues = clubs.dated(flexible_club(seed, is_all_flexible), seed)
+    if has_lengths { leagues = clubs.with_lengths(leagues, seed) }
     built = build(leagues, Options { effort: 1 }) catch _ {
       alone = leagues.map(league => if league.is_flexible() {
         League { ..league, weeks: 20 }
@@ -326,10 +359,12 @@ test "no draw ends its dated seasons without a length in an earlier week" {
 
 test "no draw ends two dated seasons that want the same ice on an earlier day" {
   set_time_limit(120s)
+  has_lengths = each(false, true)
   var with_a_night_to_spare = 0
   for seed in 0..200 {
     var leagues = clubs.dated(flexible_club(seed, is_all_flexible: true), seed)
     if leagues.size < 2 { continue }
+    if has_lengths { leagues = clubs.with_lengths(leagues, seed) }
     leagues[1] = League { ..leagues[0], name: "Mixed", teams: leagues[1].teams }
     built = build(leagues, Options { effort: 1 }) catch _ { continue }
     sooner = leagues.map(league => League { ..league, last_day: plus(last_date(built), -1) })

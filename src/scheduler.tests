@@ -113,10 +113,12 @@ test "a season isn't lengthened for leagues that it doesn't compete with" {
 
 test "when no draw is found, each reason and its count are true of the best attempt" {
   set_time_limit(120s)
-  has_dates = each(false, true)
+  (has_dates, has_lengths) = each((false, false), (true, false), (true, true))
   var seen = List<Reason>()
   for seed in 0..150 {
-    leagues = if has_dates { clubs.dated(clubs.crowded(seed), seed) } else { clubs.crowded(seed) }
+    var leagues = clubs.crowded(seed)
+    if has_dates { leagues = clubs.dated(leagues, seed) }
+    if has_lengths { leagues = clubs.with_lengths(leagues, seed) }
     left = leftovers_of(leagues) catch :impossible(_) { continue }
 
     // A NoDraw doesn't hold the attempt, so this makes the same one again.
