@@ -110,7 +110,7 @@ fn parse_league(heading: Line, lines: [Line], edit club: Club) -> League {
     match line.key[..] {
       "team" => teams.push(parse_team(line, teams))
       "start" => starts.push(parse_start(line, club.sheets, starts))
-      "game length" => length = parse_length(line)
+      "game length" => length = parse_length(line, line.value)
       "weeks" => weeks = parse_count(line)
       "games per week" => games_per_week = parse_count(line)
       "first day" => first_day = parse_date(line, line.value, edit club)
@@ -224,7 +224,7 @@ fn has_other_separator(roster: Str) -> Bool {
   })
 }
 
-// Reads "Tue 20:45 late on A, B". Without `on`, the start has all of the club's sheets.
+// Reads "Tue 20:45 late for 1:30 on A, B". Without `on`, the start has all of the club's sheets.
 fn parse_start(line: Line, club_sheets: [Sheet], earlier: [Start]) -> Start {
   usage = line.mistake("expected a start such as `Tue 18:30` or `Tue 20:45 late on A, B`")
   words = line.value.words().list()
@@ -236,10 +236,22 @@ fn parse_start(line: Line, club_sheets: [Sheet], earlier: [Start]) -> Start {
   }
 
   is_late = words.size > 2 and is_same_name(words[2], "late")
-  rest = words[if is_late { 3 } else { 2 }..]
-  if rest.is_empty() { return Start { day, minute, sheets: club_sheets, is_late } }
+  var rest = words[if is_late { 3 } else { 2 }..], game_minutes: GameMinutes? = none
+  if not rest.is_empty() and is_same_name(rest[0], "for") {
+    game_minutes = parse_length(line, rest.get(1) else "")
+    rest = rest[2..]
+    if not rest.is_empty() and not is_same_name(rest[0], "on") {
+      fail line.mistake("only `on` can follow the length, as in `Tue 20:45 late for 1:30 on A, B`")
+    }
+  }
+
+  if rest.is_empty() {
+    return Start { day, minute, sheets: club_sheets, is_late, game_minutes }
+  }
+
   if not is_same_name(rest[0], "on") { fail usage }
-  Start { day, minute, sheets: parse_some_sheets(line, rest[1..], club_sheets), is_late }
+  sheets = parse_some_sheets(line, rest[1..], club_sheets)
+  Start { day, minute, sheets, is_late, game_minutes }
 }
 
 // Reads the words that follow `on`.
@@ -269,9 +281,9 @@ fn parse_minutes(text: Str) -> Int? {
   Int(hours) * 60 + Int(minutes)
 }
 
-fn parse_length(line: Line) -> GameMinutes {
+fn parse_length(line: Line, text: Str) -> GameMinutes {
   usage = line.mistake("expected hours and minutes from 0:01 to 24:00, such as 2:15")
-  GameMinutes.of(parse_minutes(line.value) else fail usage) else fail usage
+  GameMinutes.of(parse_minutes(text) else fail usage) else fail usage
 }
 
 fn parse_count(line: Line) -> Int {

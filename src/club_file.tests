@@ -134,6 +134,28 @@ test "a start needs a real day, time and sheets" {
   expect mistake_after_sample("start: Wed 7:00 on Z") == "12: the club has no sheet named Z"
 }
 
+test "a start's length has to be there, well written and in range" {
+  length = each("", "0:00", "24:01", "90", "1:5", "1:60", "-1:30", "1:30h", "late", "for 1:30")
+  expect mistake_after_sample("start: Wed 7:00 for {length} {each("", "on A")}")
+    == "12: expected hours and minutes from 0:01 to 24:00, such as 2:15"
+}
+
+test "`for` comes once, after `late` and before `on`" {
+  extra = each("late", "for 1:30", "for 1:30 on A", "A")
+  expect mistake_after_sample("start: Wed 7:00 for 1:30 {extra}")
+    == "12: only `on` can follow the length, as in `Tue 20:45 late for 1:30 on A, B`"
+  expect mistake_after_sample("start: Wed 7:00 {each("", "for 1:30")} on A for 1:30")
+    == "12: the club has no sheet named A for 1:30"
+  expect mistake_after_sample("start: Wed for 1:30 7:00")
+    .starts_with("12: expected a start such as")
+}
+
+test "a sheet's name isn't read as a length" {
+  text = "sheets: A, A for 1:30\nleague: Open\ngame length: 2:00\nstart: Mon 9:00 on A for 1:30"
+  expect parse(text)[0].starts
+    == [Start { day: :monday, minute: 9 * 60, sheets: [Sheet("A for 1:30")] }]
+}
+
 test "numbers have to be in range" {
   expect mistake_in(sample.replace("2:15", each("0:00", "24:01", "135", "99999999999999999999:00")))
     == "5: expected hours and minutes from 0:01 to 24:00, such as 2:15"

@@ -10,6 +10,7 @@ const names: List<Text> = [
   "Al",
   "Al B",
   "late",
+  "for",
   "on",
   "on late",
   "team",
@@ -70,7 +71,13 @@ fn random_league(name: Str, sheets: [Sheet], edit rng: Rng) -> League {
     (day, minute) = (Day.all[rng.below(7)], near_an_end(0, 24 * 60 - 1, edit rng))
     if starts.any(start => start.day == day and start.minute == minute) { continue }
     on = if rng.chance(0.3) { copy sheets } else { rng.sample(sheets, rng.between(1, sheets.size)) }
-    starts.push(Start { day, minute, sheets: on, is_late: rng.chance(0.5) })
+    starts.push(Start {
+      day,
+      minute,
+      sheets: on,
+      is_late: rng.chance(0.5),
+      game_minutes: if rng.chance(0.5) { near_an_end(1, 24 * 60, edit rng) } else { none },
+    })
   }
 
   League {
@@ -187,6 +194,7 @@ fn start_text(start: Start, sheets: [Sheet], edit rng: Rng) -> Text {
   day = start.day.title.first_bytes(if rng.chance(0.5) { 3 } else { 9 })
   var text = "{day} {clock(start.minute, edit rng)}"
   if start.is_late { text.add(" late") }
+  if start.game_minutes is some(minutes) { text.add(" for {clock(minutes, edit rng)}") }
   if start.sheets != sheets or rng.chance(0.5) {
     text.add(" on {listed(start.sheets.map(sheet => sheet.name), edit rng)}")
   }
