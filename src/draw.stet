@@ -92,6 +92,17 @@ pub fn Draw.late_games(self, league: Size, team: Size) -> Int {
   @games.count(game => game.has_team(league, team) and @leagues[league].starts[game.start].is_late)
 }
 
+// A game is on the ice for just the minutes that its start gives, or else that its league does.
+pub proof fn a_game_lasts_as_long_as_it_was_given(draw: Draw, game: Game, elapsed: Int) {
+  require draw.games.has(game)
+  claim validity.beginning(draw.leagues, game) is some(begins)
+    and validity.is_on_ice(draw.leagues, game, begins + elapsed)
+      == match draw.leagues[game.league].starts[game.start].game_minutes {
+        some(minutes) => 0 <= elapsed < minutes
+        none => 0 <= elapsed < draw.leagues[game.league].game_minutes
+      }
+}
+
 // The harms that a draw must never do, whichever two of its games are compared.
 pub proof fn nobody_is_due_in_two_games(draw: Draw, key: Text, minute: Int, i: Size, j: Size) {
   require i < draw.games.size, j < draw.games.size
@@ -155,4 +166,14 @@ pub proof fn a_week_without_ice_is_no_bye(draw: Draw, league: Size, team: Size, 
   require draw.leagues[league].first_day is not none, draw.bye_weeks(league, team).has(bye)
   claim calendar.playing_weeks(draw.leagues[league]).get(bye) is some(week)
     and calendar.is_playing_week(draw.leagues[league], week)
+}
+
+// A short game isn't kept off the ice by the length of its league's other games.
+pub proof fn the_ice_is_free_after_a_game(draw: Draw, game: Game, next: Game, minutes: Int) {
+  require draw.games.has(game)
+  require draw.leagues[game.league].starts[game.start].game_minutes is some(own) and own == minutes
+  require validity.beginning(draw.leagues, game) is some(begins)
+    and validity.beginning(draw.leagues, next) is some(later)
+    and begins + minutes <= later
+  claim validity.can_both_be_played(draw.leagues, game, next)
 }
