@@ -1,12 +1,13 @@
 #!/usr/bin/env python3
 # Schedules a large club whose dates span the full 1,000 days, and checks the printed text against
-# the calendar, with Python's own dates.
+# the calendar, with Python's own dates. With --lengths, some starts have their own game lengths.
 import collections
 import itertools
 import os
 import random
 import re
 import subprocess
+import sys
 from datetime import date, datetime, timedelta
 
 LEAGUES, TEAMS, PEOPLE, SHEETS = 12, 10, 200, "ABCD"
@@ -16,6 +17,10 @@ STARTS = [
     ["Mon 00:30", "Thu 20:59", "Thu 22:00"],
 ]
 EARLIEST, LENGTH = date(2027, 10, 5), timedelta(hours=2)
+
+HAS_LENGTHS = sys.argv[1:] == ["--lengths"]
+OWN_LENGTHS = {"Tue 18:30": "1:45", "Thu 19:00": "5:01", "Thu 20:59": "1:01", "Sun 23:00": "1:00"}
+lengths = OWN_LENGTHS if HAS_LENGTHS else {}
 
 rng = random.Random(1)
 day = lambda number: EARLIEST + timedelta(days=number)
@@ -43,7 +48,7 @@ for number in range(LEAGUES):
     starts, (text, days_off) = STARTS[number % 3], some_days(200, 15)
     lines += [f"league: L{number}", "game length: 2:00", f"first day: {first}", f"closed: {text}"]
     lines += [f"last day: {last}"] * bool(last) + [f"weeks: {weeks}"] * bool(weeks)
-    lines += [f"start: {start}" for start in starts]
+    lines += [f"start: {start}" + (f" for {lengths[start]}" if start in lengths else "") for start in starts]
     teams, people = [f"L{number}T{team}" for team in range(TEAMS)], rng.sample(range(PEOPLE), 40)
     for index, team in enumerate(teams):
         rosters[team] = [f"P{person}" for person in people[index * 4 : index * 4 + 4]]
@@ -55,8 +60,14 @@ output = subprocess.run(
     [os.environ["PROGRAM"], "-"], input="\n".join(lines), stdout=subprocess.PIPE, text=True, check=True
 ).stdout
 
+
+def ends(begins):
+    own = lengths.get(f"{begins:%a %H:%M}")
+    return begins + (timedelta(hours=int(own[:-3]), minutes=int(own[-2:])) if own else LENGTH)
+
+
 at = lambda when, time: datetime.fromisoformat(f"{when} {time}")
-days_of = lambda begins: {begins.date(), (begins + LENGTH - timedelta(minutes=1)).date()}
+days_of = lambda begins: {begins.date(), (ends(begins) - timedelta(minutes=1)).date()}
 booked = collections.defaultdict(list)
 sections = re.split(r"^L\d+: ", output, flags=re.M)[1:]
 assert len(sections) == LEAGUES
@@ -92,4 +103,8 @@ for (first, last, weeks, starts, days_off, teams), text in zip(leagues, sections
 
 for name, times in booked.items():
     times.sort()
-    assert all(a + LENGTH <= b for a, b in zip(times, times[1:])), name
+    assert all(ends(a) <= b for a, b in zip(times, times[1:])), name
+
+# Some game has to use a sheet that only a short game before it left free.
+follows_sooner = any(b < a + LENGTH for sheet in SHEETS for a, b in zip(booked[sheet], booked[sheet][1:]))
+assert follows_sooner == HAS_LENGTHS
