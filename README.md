@@ -43,13 +43,28 @@ hundreds of weeks, can take 20 to 40 seconds. So can a large club with thousands
 | `sheets` | The club's sheets. This comes first. |
 | `league` | Begins a league. There may be any number. |
 | `game length` | Hours and minutes, up to 24:00. Include any time needed between games. |
-| `start` | A weekly start time, on the 24-hour clock. `late` marks it as late, and `on` limits it to some sheets. |
+| `start` | A weekly start time, on the 24-hour clock. `late` marks it as late, `for` gives its games their own length, and `on` limits it to some sheets. Those that it has come in that order. |
 | `team` | A team's name, and then its players, if they're known, with commas between them. |
 | `weeks` | Optional, up to 1000. Without it or `last day`, the season is as short as the search can make it. If several such leagues compete for ice or players, that's only so of the one that ends last. |
 | `games per week` | Optional, up to 1000. The most that a team may play in a week, which is 1 by default. |
 
 Case, spacing, invisible characters and the style of an apostrophe or a hyphen don't matter in names,
 so "Ann McKay" is "ann mc kay". The same name is the same person, or the same sheet, in every league.
+
+## A start's own game length
+
+    game length: 2:15
+    start: Tue 18:30
+    start: Tue 20:45 late for 1:30 on A, B
+    start: Thu 18:00 for 1:30
+
+A game at a start with `for` lasts that long, and its sheet and its players are free once it ends. The
+length is written as `game length` is, from 0:01 to 24:00, and may be shorter or longer than the
+league's. The league's other starts keep its `game length`, which every league still has to give.
+
+`for` comes once, after `late` and before `on`, and its case doesn't matter. It works with dates and
+without, and closures and absences go by it too. A league can't have two starts on the same day at the
+same time, even with different lengths. The printed tables don't show lengths.
 
 ## Dates
 
@@ -92,7 +107,7 @@ reason. examples/dated.txt is a whole club with dates.
 `scheduler.build(leagues)` takes the `League` values of src/club.stet, and returns a `Draw` or fails
 with a `NoDraw` that holds the reasons as data. The calendar is each League's `first_day`,
 `last_day` and `closures`, and each Team's `away`. To close the ice to everyone, give every league that
-closure.
+closure. A Start may have its own `game_minutes`, and without them it has its League's.
 
 A Draw has `games`, `date`, `weeks`, `bye_weeks` and `late_games`. Its weeks are each league's playing
 weeks, counted from 0, and its teams and starts are positions in their league's lists. Asking about a
@@ -123,6 +138,8 @@ proved that no Draw can be made without passing it, and that it accepts exactly 
 - every league has a first day, if any has a date
 
 **Proved.**
+- The check takes each game to last as long as its start says, or as long as its league says if the
+  start gives no length. So do the playing weeks and the weekly limit below.
 - A Draw's bye weeks and late counts are those of its games. With dates, only playing weeks are
   numbered, so a week without ice for a league is nobody's bye.
 - A game's date is the day on which the check took it to start, and is on its start's day of the week.
@@ -136,16 +153,20 @@ proved that no Draw can be made without passing it, and that it accepts exactly 
 
 **Only tested.**
 - That the search finds a draw and makes it even. On 150 tiny clubs, on the same clubs with their
-  times moved by a minute, and on 300 with dates, it matches a model that tries every draw. It isn't
-  exhaustive, so on a very tight club it can miss a draw, or the fairest one.
+  times moved by a minute, on 300 with dates, and on 400 whose starts have their own lengths, it
+  matches a model that tries every draw. It isn't exhaustive, so on a very tight club it can miss a
+  draw, or the fairest one.
 - That seasons without `weeks` are short and even. On 200 tiny clubs, with one such season and with
   all of them, the model can't end the longest sooner, or find a fairer draw of the same lengths. A
   few larger clubs are compared with lengths that were worked out by hand. With dates, the model can't
   end the last such season in an earlier week, or two on the same ice on an earlier day. Fairness is
-  then compared only where there's one such season.
+  then compared only where there's one such season. Where starts have their own lengths, only the
+  seasons' ends are compared.
+- That a file without `for` gets the draw that it got before there was one, on the two example files.
 - That a season without `weeks` doesn't take long to wait for ice or a player, on five timed clubs.
-- The reasons under "No draw was found". On drawn clubs, with dates and without, the leftover games,
-  each reason and each count match a model that works from the games of the best attempt.
+- The reasons under "No draw was found". On drawn clubs, with dates and without, and with starts' own
+  lengths, the leftover games, each reason and each count match a model that works from the games of
+  the best attempt.
 - That the weekly limit of a league's ice is no higher than its starts allow with nothing closed, which
   decides whether a short season is called impossible or is left to the search.
 - Reading the file. Drawn clubs are written in the ways that the format allows, and have to be read
