@@ -123,31 +123,34 @@ change that's no less fair (src/balancing.stet, src/fairness.stet).
 
 ## What's proved, and what's tested
 
-The proofs start at the `League` values that `build` is given, and end at the `Draw` or `NoDraw` that
-it gives back. They take two players, or two sheets, to be the same if their keys are, and the
-calendar to end with the year 9999. They don't show that `build` finishes, or that it never panics.
+The proofs cover `build`, from the leagues that it's given to its answer. Reading the file, deciding
+that two names are the same person or sheet, and printing are only tested. The proofs take the calendar
+to end with the year 9999, and don't show that `build` finishes, or that it never panics.
 
-**Checked on every call.** The search itself isn't proved. Its answer goes through a check, and it's
-proved that no Draw can be made without passing it, and that it accepts exactly the draws in which:
+**Checked on every call.** The search itself isn't proved. Its answer goes through a check, and `build`
+panics if that fails. It's proved that no Draw can be made without passing the check, and that it
+accepts exactly the draws in which:
 - every team meets every other in its league once, and nobody else
-- no sheet, team or player is in two games in the same minute, whenever each league begins, and
-  nobody is on both sides of one
-- every game is at one of its league's start times and sheets, within its season and weekly limit
-- no minute of a game is on a closed sheet, or while either team is away, and every game starts within
-  its league's first and last days
+- no sheet, team or player is in two games in the same minute, even in leagues that begin on different
+  days, and nobody is on both sides of a game
+- every game is at one of its league's start times and sheets, and within its season
+- no team plays more than its league's `games per week`
+- no minute of a game is on a sheet that's closed to its league, or while either team is away, and
+  every game starts within its league's first and last days
 - every league has a first day, if any has a date
 
 **Proved.**
-- The check takes each game to last as long as its start says, or as long as its league says if the
-  start gives no length. So do the playing weeks and the weekly limit below.
+- The check and the playing weeks take each game to last as long as its start says, or as long as its
+  league says if the start gives no length.
 - A Draw's bye weeks and late counts are those of its games. With dates, only playing weeks are
   numbered, so a week without ice for a league is nobody's bye.
-- A game's date is the day on which the check took it to start, and is on its start's day of the week.
-- When `build` says that no draw is possible, there is none. It gives at least one reason, and the
-  names and numbers in each are true of one of the leagues: the player whom opponents share, the lack
-  of ice or of a first day, or the games and playing weeks of a season that's too short. No arrangement
-  of that league's games could beat the weekly limit that the reason gives. The weeks that it asks for
-  are needed, but may not be enough.
+- A game's date is the one that was checked, and is on its start's day of the week.
+- When `build` says that no draw is possible, there is none. It gives at least one reason, and each is
+  true of the league that it names: opponents share that player, it has no ice or no first day, or its
+  season is too short.
+- When a season is called too short, its numbers of games and playing weeks are right, and no
+  arrangement could fit more games in a week than the reason says. Fewer may fit, so the weeks that it
+  asks for are needed, but may not be enough.
 - If opponents share a player, or a league with a game to play has no start with a sheet, `build` says
   that no draw is possible. Other clubs that have no draw may only get "No draw was found".
 
@@ -167,8 +170,8 @@ proved that no Draw can be made without passing it, and that it accepts exactly 
 - The reasons under "No draw was found". On drawn clubs, with dates and without, and with starts' own
   lengths, the leftover games, each reason and each count match a model that works from the games of
   the best attempt.
-- That the weekly limit of a league's ice is no higher than its starts allow with nothing closed, which
-  decides whether a short season is called impossible or is left to the search.
+- That the number of games that a league's ice is said to hold in a week, with nothing closed, isn't too
+  high. That decides whether a short season is called impossible or is left to the search.
 - Reading the file. Drawn clubs are written in the ways that the format allows, and have to be read
   back exactly. With a comment at a line's end, or a common slip for a comma, they have to be refused
   or keep their ice, players and dates.
