@@ -19,8 +19,6 @@ None.
 8. A week without ice for our league is nobody's bye.
 9. Our game lasts as long as its start says, or as long as our league says if the start gives no
    length. Every rule above goes by that length.
-10. A file that gives no start a length gets the draw that it got before starts could have one, for
-    the same seed.
 
 ## Other rules
 - A week runs from Monday to Sunday. Without dates, every league starts in the same week. With them,

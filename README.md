@@ -165,7 +165,6 @@ accepts exactly the draws in which:
   end the last such season in an earlier week, or two on the same ice on an earlier day. Fairness is
   then compared only where there's one such season. Where starts have their own lengths, only the
   seasons' ends are compared.
-- That a file without `for` gets the draw that it got before there was one, on the two example files.
 - That a season without `weeks` doesn't take long to wait for ice or a player, on five timed clubs.
 - The reasons under "No draw was found". On drawn clubs, with dates and without, and with starts' own
   lengths, the leftover games, each reason and each count match a model that works from the games of
