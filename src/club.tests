@@ -5,12 +5,17 @@ import random { Rng }
 const letters: List<Text> = ["a", "b", "i", "\u{131}k", "\u{e9}", "\u{3c2}", "\u{674e}", "7", "."]
 
 // The ways in which keyboards and word processors write one mark.
-const apostrophes: List<Text> = ["'", "\u{2019}", "\u{2018}", "\u{2bc}", "`", "\u{b4}"]
-const hyphens: List<Text> = ["-", "\u{2010}", "\u{2011}", "\u{2013}", "\u{2014}"]
+const apostrophes = "'`\u{b4}\u{2b9}\u{2bb}\u{2bc}\u{2018}\u{2019}\u{201b}\u{2032}\u{ff07}"
+
+fn hyphens() -> List<Char> { characters(["Dash_Punctuation"]) + ['\u{2043}', '\u{2212}'] }
 
 // Every character that leaves no ink.
 fn blanks() -> List<Char> {
-  ranges = ["White_Space", "Default_Ignorable_Code_Point"].flat_map(property => {
+  characters(["White_Space", "Default_Ignorable_Code_Point", "Control"])
+}
+
+fn characters(properties: [Text]) -> List<Char> {
+  ranges = properties.flat_map(property => {
     unicode.property_ranges(property) else panic("Unicode has this property")
   })
 
@@ -34,8 +39,8 @@ fn typed(spelling: [Text], gaps: [Char], edit rng: Rng) -> Text {
   for mark in spelling {
     if rng.chance(0.3) { name.push_char(gaps[rng.below(gaps.size)]) }
     forms: List<Text> = match mark[..] {
-      "'" => apostrophes
-      "-" => hyphens
+      "'" => apostrophes.char_list().map(char => "{char}")
+      "-" => hyphens().map(char => "{char}")
       "i" => ["i", "I", "\u{130}"]
       else => [mark, unicode.upper(mark), unicode.nfd(mark)]
     }
@@ -61,5 +66,14 @@ test "nothing that leaves no ink makes another person, wherever it is in the nam
     for name in ["{blank}Ann", "A{blank}nn", "Ann{blank}"] {
       expect (name, Player(name).key) == (name, Player("Ann").key)
     }
+  }
+}
+
+// Unicode has two codes for some marks, such as U+0374 and U+02B9, and NFC gives the usual one.
+test "of all characters, just the apostrophes match ', the hyphens -, and the blanks nothing" {
+  (plain, marks) = each(("'", apostrophes.char_list()), ("-", hyphens()), ("", blanks()))
+  (key, alike) = (Player("O{plain}Neil").key, Set.of(marks.map(mark => "{mark}")))
+  for char in characters(["L", "M", "N", "P", "S", "Z", "Cc", "Cf"]) {
+    expect (char, Player("O{char}Neil").key == key) == (char, alike.has(unicode.nfc("{char}")))
   }
 }

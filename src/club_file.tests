@@ -94,6 +94,17 @@ test "nothing may be given twice" {
     == "12: there's already a league named OPEN"
 }
 
+test "sheets, leagues and teams are known by their names however those are typed" {
+  typed = each("O\u{2bb}Neil-Roy", "O'Neil\u{2043}Roy", "\u{0}O'Neil-Roy\u{7f}")
+  name = "O'Neil-Roy"
+  rest = "first day: 2027-10-05\ngame length: 2:00\nteam: {name}"
+  text = "sheets: {name}\nleague: {name}\n{rest}\n"
+  expect mistake_in("{text}start: Tue 9:00 on {typed}\naway: {typed}: 2027-10-05") == "no mistake"
+  expect mistake_in("{text}team: {typed}") == "6: this league already has a team named {typed}"
+  expect mistake_in("{text}team: Rocks: {name}, {typed}") == "6: {typed} is listed twice"
+  expect mistake_in("{text}league: {typed}\n{rest}") == "6: there's already a league named {typed}"
+}
+
 test "a roster that could hide a shared player is refused" {
   expect mistake_after_sample("team: Hacks Ann, Bo") == "12: expected `:` after the team's name"
   expect mistake_after_sample("team: Hacks: Bo # skip") == "12: a comment needs a line of its own"
