@@ -6,8 +6,9 @@ None.
 ## Rules that must always hold
 1. We play every other team in our league exactly once, and nobody else.
 2. When we get to our sheet, no other game is on it, from any league.
-3. I'm never due in two games at once, or on both sides of one, however many teams I'm on. This and
-   rule 2 go by the printed dates and times, whenever each league begins.
+3. I'm never due in two games at once, or on both sides of one, however many teams I'm on, and in
+   whichever of README.md's ways my name is typed. This and rule 2 go by the printed dates and times,
+   whenever each league begins.
 4. Our games are at our league's start times, on its sheets, within its season, and no more in a
    week than it allows.
 5. The byes and late games reported for us are the ones in the draw, and they're shared as evenly as

@@ -51,6 +51,14 @@ hundreds of weeks, can take 20 to 40 seconds. So can a large club with thousands
 Case, spacing, invisible characters and the style of an apostrophe or a hyphen don't matter in names,
 so "Ann McKay" is "ann mc kay". The same name is the same person, or the same sheet, in every league.
 
+| These marks | Count as |
+|-|-|
+| Curly and reversed quotes (U+2018, U+2019, U+201B), grave and acute accents by themselves (U+0060, U+00B4), primes (U+2032, U+02B9), the ʻokina (U+02BB), and the modifier and full-width apostrophes (U+02BC, U+FF07) | `'` |
+| Every Unicode dash (category Pd, such as U+2010 to U+2015 and U+FF0D), the minus sign (U+2212) and the hyphen bullet (U+2043) | `-` |
+| White space, control characters (U+0000 to U+001F and U+007F to U+009F), and Unicode's default ignorable characters, such as a soft hyphen or a zero-width space | nothing |
+
+A line break inside one of the file's lines is refused, even in a name.
+
 ## A start's own game length
 
     game length: 2:15

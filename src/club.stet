@@ -50,22 +50,33 @@ pub type Player { pub readonly name: Text, pub readonly key: Text }
 
 pub fn Player.new(name: Str) -> Player { Player { name, key: name_key(name) } }
 
-// Ignores case, spacing and the style of apostrophes and hyphens, so that the way a name was typed
-// or pasted doesn't split a person or a sheet in two.
+// Ignores case, spacing, invisible characters and the style of apostrophes and hyphens, so that the
+// way a name was typed or pasted doesn't split a person or a sheet in two.
 pub fn name_key(name: Str) -> Text {
-  var plain = ""
+  var visible = "", plain = ""
   for char in name.chars {
-    if char.is_space() or unicode.is_default_ignorable(char) { continue }
-    plain.push_char(plain_form(char))
+    if not is_invisible(char) { visible.push_char(char) }
   }
 
+  // The marks are made plain after Unicode's key is taken, since it turns other codes into them.
+  for char in unicode.name_key(visible).chars { plain.push_char(plain_form(char)) }
+
   // Turkish has an i with a dot and one without, and pairs them with other capitals than English.
-  unicode.name_key(plain).replace("\u{131}", "i").replace("i\u{307}", "i")
+  plain.replace("\u{131}", "i").replace("i\u{307}", "i")
 }
 
+fn is_invisible(char: Char) -> Bool {
+  char.is_space() or unicode.is_default_ignorable(char) or unicode.category(char) is :control
+}
+
+// README.md names these marks.
 fn plain_form(char: Char) -> Char {
-  if char is '\u{2018}' | '\u{2019}' | '\u{2bc}' | '`' | '\u{b4}' { return '\'' }
-  if unicode.category(char) is :dash_punctuation { '-' } else { char }
+  match char {
+    '`' | '\u{b4}' | '\u{2b9}' | '\u{2bb}' | '\u{2bc}' => '\''
+    '\u{2018}' | '\u{2019}' | '\u{201b}' | '\u{2032}' | '\u{ff07}' => '\''
+    '\u{2043}' | '\u{2212}' => '-'
+    else => if unicode.category(char) is :dash_punctuation { '-' } else { char }
+  }
 }
 
 pub data Team { name: Text, players: List<Player> = [], away: List<Dates> = [] }
