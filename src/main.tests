@@ -659,3 +659,73 @@ test "a minus sign for a hyphen doesn't hide that opponents share a player" with
 
   with_result(club, result => { expect result == CommandResult { exit_code: 1, stderr } })
 }
+
+test "a `closed` line that isn't indented like its league is refused" with scenarios {
+  club = """
+    sheets: A
+    league: Open
+      first day: 2027-12-14
+      game length: 2:00
+      start: Tue 18:00
+      team: Rocks
+      team: Brooms
+    league: Mixed
+      first day: 2027-12-14
+      game length: 2:00
+      start: Tue 20:00
+      team: Pebbles
+      team: Hammers
+
+    closed: 2027-12-14
+    """
+
+  stderr = """
+    draw: line 15: `closed` isn't indented, so move it above the first league, or indent it
+
+    """
+
+  with_result(club, result => { expect result == CommandResult { exit_code: 2, stderr } })
+}
+
+test "in a league with no indents, `closed` is that league's alone" with scenarios {
+  club = """
+    sheets: A
+    league: Open
+    first day: 2027-12-14
+    game length: 2:00
+    start: Tue 18:00
+    team: Rocks
+    team: Brooms
+    league: Mixed
+    first day: 2027-12-14
+    game length: 2:00
+    start: Tue 20:00
+    team: Pebbles
+    team: Hammers
+      # Mixed takes a night off.
+    closed: 2027-12-14
+    """
+
+  stdout = """
+    Open: 2 teams, 1 week
+
+    Week  Date        Day      Start  Sheet  Game
+       1  2027-12-14  Tuesday  18:00  A      Rocks v Brooms
+
+    Team    Late games  Byes  Bye weeks
+    Rocks            0     0
+    Brooms           0     0
+
+    Mixed: 2 teams, 1 week
+
+    Week  Date        Day      Start  Sheet  Game
+       1  2027-12-21  Tuesday  20:00  A      Pebbles v Hammers
+
+    Team     Late games  Byes  Bye weeks
+    Pebbles           0     0
+    Hammers           0     0
+
+    """
+
+  with_result(club, result => { expect result == CommandResult { stdout } })
+}
