@@ -207,6 +207,35 @@ test "the club's closures are every league's, and a league's are its own" {
   expect calendar_of(mixed) == ([date("2028-01-04"), none], [holidays], [])
 }
 
+test "an indent matters only to a `closed` line that stands out from its league" (seed: u32) {
+  var rng = random.new(seed)
+  league: List<Text> = [
+    "game length: 2:00",
+    "first day: 2027-10-05",
+    "closed: 2027-11-02",
+    "CLOSED: 2027-11-09 on A",
+  ]
+  var lines: List<Text> = ["sheets: A", "closed: 2027-12-25"]
+  for name in ["Open", "Mixed"] {
+    lines.push("league: {name}")
+    lines.append(rng.sample(league + ["# A comment", ""], 6))
+  }
+
+  indents = lines.map(_ => if rng.chance(0.15) { [" ", "\t", "\u{a0}"][rng.below(3)] } else { "" })
+  text = List.filled_by(lines.size, index => indents[index] + lines[index]).join("\n")
+  for index, line in lines {
+    heading = lines[..index].find_last_where(each => each.starts_with("league")) else continue
+    if not line.lower_ascii().starts_with("closed") or indents[index] != "" { continue }
+    for earlier in heading..index {
+      if indents[earlier] == "" or not lines[earlier].has(':') { continue }
+      expect mistake_in(text).starts_with("{index + 1}: `closed` isn't indented")
+      return
+    }
+  }
+
+  expect parse(text) == parse(lines.join("\n"))
+}
+
 // The added line is line 10.
 fn mistake_after_dates(line: Str) -> Text { mistake_in("{dated_sample}\n{line}") }
 
