@@ -53,6 +53,8 @@ None.
   name.
 - All that follows a start's `on` is sheets' names. So a `for` there is refused as a sheet that the
   club doesn't have, unless it's part of a sheet's name.
+- Any white space at the start of a line is an indent. A league's own `league` line counts among the
+  earlier lines whose indent makes a `closed` line need one.
 - Dates that are too far apart, or both `weeks` and `last day`, are blamed on the later line. A last day
   before the first is blamed on `last day`, and a missing `first day` on the `league` line.
 - The limits on dates are on those that are given. A season may run on past them.

@@ -96,6 +96,11 @@ same time, even with different lengths. The printed tables don't show lengths.
 | `closed` | A date, or a range with both ends included. `on` limits it to some sheets. Between `sheets` and the first league, it closes the ice to everyone. Within a league, it closes it to that league alone. |
 | `away` | One of this league's teams, and then a date or a range when it can't play. It may come before its `team` line. |
 
+Within a league, a `closed` line that isn't indented is refused if any earlier line of that league is,
+comments and blank lines aside. Move it above the first league to close the ice to everyone, or indent
+it to close it to that league. A league with no indents gets no such check, so a `closed` line at the
+end of a file like that closes only the last league's ice.
+
 Dates are from 2000 to 2099, and no two in a file may be more than 1,000 days apart. Closures and
 absences may repeat, overlap or lie outside the season. Each runs from midnight to midnight, and no
 minute of a game falls within it. So a game that runs past midnight needs the next day too, and one

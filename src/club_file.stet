@@ -8,7 +8,7 @@ import ./club { Closure, ClubDate, Dates, Start, Team, name_key }
 pub data Mistake { line: Int?, message: Text }
 
 // A line of the form `key: value`.
-data Line { number: Int, key: Text, value: Text }
+data Line { number: Int, is_indented: Bool, key: Text, value: Text }
 
 fn Line.mistake(self, message: Str) -> Mistake { Mistake { line: @number, message } }
 
@@ -73,7 +73,8 @@ fn split_lines(text: Str) -> List<Line> {
     (key, some(value)) = content.cut(':')
       else fail Mistake { line: number, message: "expected a line such as `league: Open`" }
     words = unicode.words(key).map(name_key)
-    lines.push(Line { number, key: words.join(" "), value: unicode.trim(value) })
+    is_indented = not raw.starts_with(content)
+    lines.push(Line { number, is_indented, key: words.join(" "), value: unicode.trim(value) })
   }
 
   lines
@@ -104,7 +105,14 @@ fn parse_league(heading: Line, lines: [Line], edit club: Club) -> League {
   var length: GameMinutes? = none, weeks: SeasonWeeks? = none, games_per_week: GamesPerWeek = 1
   var first_day: ClubDate? = none, last_day: ClubDate? = none
   var closures = copy club.closures, absences = List<Absence>()
+  var has_indents = heading.is_indented
   for line in lines {
+    // Such a line may have been meant for the whole club.
+    if line.key == "closed" and has_indents and not line.is_indented {
+      fail line.mistake("`closed` isn't indented, so move it above the first league, or indent it")
+    }
+
+    if line.is_indented { has_indents = true }
     is_setting = line.key is not "team" | "start" | "closed" | "away"
     if is_setting and not settings.add(line.key) { fail line.mistake("`{line.key}` is repeated") }
     match line.key[..] {

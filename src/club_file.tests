@@ -237,7 +237,7 @@ test "an indent matters only to a `closed` line that stands out from its league"
 }
 
 // The added line is line 10.
-fn mistake_after_dates(line: Str) -> Text { mistake_in("{dated_sample}\n{line}") }
+fn mistake_after_dates(line: Str) -> Text { mistake_in("{dated_sample}\n  {line}") }
 
 test "a date has to exist, in the years 2000 to 2099" {
   (old_date, line) =
@@ -292,7 +292,7 @@ test "with any date in the file, every league needs a first day" {
   text = each(
     sample.replace("Wall\n\n", "Wall\nclosed: 2027-11-02\n"),
     sample.replace("weeks: 9", "last day: 2027-11-02"),
-    "{sample}\nclosed: 2027-11-02",
+    "{sample}\n  closed: 2027-11-02",
     "{sample}\naway: Brooms: 2027-11-02",
     "{sample}\nleague: Mixed\ngame length: 2:00\nfirst day: 2027-11-02",
   )

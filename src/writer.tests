@@ -101,8 +101,8 @@ pub fn write(club: Club, edit rng: Rng) -> Text {
   ]
   lines.append(club.closures.map(closure => closure_line(closure, edit rng)))
   for league in club.leagues {
-    lines.push(line("league", league.name, edit rng))
-    lines.append(league_lines(league, club, edit rng))
+    heading = line("league", league.name, edit rng)
+    lines.append(with_closures_indented([heading] + league_lines(league, club, edit rng)))
   }
 
   var text = if rng.chance(0.2) { "\u{feff}" } else { "" }
@@ -116,6 +116,16 @@ pub fn write(club: Club, edit rng: Rng) -> Text {
   }
 
   text
+}
+
+// After a league's first indent, its `closed` lines need one too.
+fn with_closures_indented(take lines: List<Text>) -> List<Text> {
+  first = lines.find_where(each => each.char_list()[0].is_space()) else return lines
+  for edit each in lines[first..] {
+    if each.lower_ascii().starts_with("closed") { each.insert(0, " ") }
+  }
+
+  lines
 }
 
 const comments: List<Text> = [" # closed", "#2", " # C, D", " #, C", "\t# C: closed, D"]
