@@ -729,3 +729,48 @@ test "in a league with no indents, `closed` is that league's alone" with scenari
 
   with_result(club, result => { expect result == CommandResult { stdout } })
 }
+
+test "closed ice isn't blamed on the teams" with scenarios {
+  club = """
+    sheets: A
+    closed: 2027-10-05
+    league: Open
+      first day: 2027-10-05
+      last day: 2027-10-05
+      game length: 2:00
+      start: Tue 18:30
+      team: Rocks
+      team: Brooms
+    """
+
+  stderr = """
+    No draw is possible.
+    Open: it has no playing weeks, as it has no start with open ice within its first and last days.
+
+    """
+
+  with_result(club, result => { expect result == CommandResult { exit_code: 1, stderr } })
+}
+
+test "a season whose days miss all of its starts isn't blamed on the teams" with scenarios {
+  club = """
+    sheets: A, B
+    league: Mixed
+      first day: 2027-10-06
+      last day: 2027-10-11
+      game length: 2:00
+      start: Tue 18:30
+      team: Rocks
+      team: Brooms
+      team: Hacks
+      team: Pebbles
+    """
+
+  stderr = """
+    No draw is possible.
+    Mixed: it has no playing weeks, as it has no start with open ice within its first and last days.
+
+    """
+
+  with_result(club, result => { expect result == CommandResult { exit_code: 1, stderr } })
+}
