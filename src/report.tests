@@ -170,3 +170,25 @@ test "what's printed is the draw that was checked, and the counts are those of t
 
   expect printed >= 10
 }
+
+test "a league is told that it has no playing weeks just when that's so, and of no weekly limit" {
+  var without_weeks = 0, too_short = 0
+  for seed in 0..300 {
+    for given in clubs.with_lengths(clubs.with_dates(seed), seed) {
+      if given.starts.all(start => start.sheets.is_empty()) { continue }
+      first_day = given.first_day else panic("the club has dates")
+      league = League { ..given, last_day: first_day.plus_days(seed % 10) else panic("it exists") }
+      text = explain(:impossible(obstacles.find([league])))
+      has_no_weeks = model.season(league) == 0
+      expect (seed, text.contains("{league.name}: it has no playing weeks")) == (seed, has_no_weeks)
+      if has_no_weeks {
+        expect not text.contains("a week")
+        without_weeks += 1
+      } else if text.contains("a week") {
+        too_short += 1
+      }
+    }
+  }
+
+  expect without_weeks >= 50 and too_short >= 50
+}
