@@ -64,6 +64,8 @@ None.
   Its dates may be more than 1,000 days apart. If a league lacks a first day while any has a date, no
   draw is possible.
 - For a season that's too short, the games that fit in a week are those of a week with nothing closed.
+  One with no playing weeks is told just that, and a library caller gets a shortfall of 0 weeks. A
+  league with no start at all is told that instead.
 - A start at which a team is away is blamed on that alone, or on both teams if both are away. "Every
   sheet is taken" means every sheet that's open to the league at that start.
 - When the search gives up, the command explains three leftover games of each league and counts the

@@ -163,7 +163,8 @@ accepts exactly the draws in which:
   season is too short.
 - When a season is called too short, its numbers of games and playing weeks are right, and no
   arrangement could fit more games in a week than the reason says. Fewer may fit, so the weeks that it
-  asks for are needed, but may not be enough.
+  asks for are needed, but may not be enough. If it has no playing weeks, then it has no start with open
+  ice within its first and last days.
 - If opponents share a player, or a league with a game to play has no start with a sheet, `build` says
   that no draw is possible. Other clubs that have no draw may only get "No draw was found".
 
@@ -188,8 +189,9 @@ accepts exactly the draws in which:
   back exactly. With a comment at a line's end, or a common slip for a comma, they have to be refused
   or keep their ice, players and dates.
 - Printing. The games, dates and counts that are printed for drawn clubs are compared with their draws,
-  and a large club's printed text is checked against its calendar. The list of shared players and the
-  wording of the reasons are tried on samples.
+  and a large club's printed text is checked against its calendar. Drawn leagues have to be told that
+  they have no playing weeks just when that's so. The list of shared players and the rest of the
+  reasons' wording are tried on samples.
 - Deciding that two names are the same. Drawn names are typed in many ways, and have to match just
   when their letters do.
 - Refusing counts for a team that isn't there.

@@ -5,7 +5,7 @@
 import time { Date }
 import ./club { Dates, League, Start, Team, minutes_per_day, minutes_per_week }
 
-const first_monday = 10_952  // The `day_number` of 1999-12-27.
+const first_monday = 10_952    // The `day_number` of 1999-12-27.
 pub const last_week = 417_419  // The last whole week that a Date can hold, in the year 9999.
 
 pub fn day_of(date: Date) -> Int { date.day_number() - first_monday }

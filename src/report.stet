@@ -106,6 +106,10 @@ fn explain_obstacle(obstacle: Obstacle) -> Text {
 }
 
 fn explain_shortfall(shortfall: Shortfall) -> Text {
+  if shortfall.weeks == 0 {
+    return "it has no playing weeks, as it has no start with open ice within its first and last days."
+  }
+
   cause = match shortfall.limit.cause {
     :ice => "its sheets and start times hold"
     :teams => "its teams can play"
