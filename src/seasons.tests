@@ -1,5 +1,7 @@
+import ./club { Day, League, SeasonWeeks, Start }
 import ./club_file
 import ./samples
+import ./scheduler { Options, build }
 
 test "leagues are grouped if they overlap with a sheet or a player in common, even through a third" {
   leagues = club_file.parse(
@@ -22,4 +24,45 @@ test "leagues with dates are grouped only if their seasons meet" {
   leagues[0].first_day = samples.date("2027-10-04")
   leagues[1].first_day = samples.date(first_day)
   expect competing_groups(Board(leagues, [3, 3])).size == groups
+}
+
+fn league_on(name: Str, teams: Size, sheets: Size, days: [Day], weeks: SeasonWeeks?) -> League {
+  league = samples.league(name, teams, sheets, 1, weeks)
+  League { ..league, starts: days.map(day => Start { ..league.starts[0], day }) }
+}
+
+fn from(first_day: Str, league: League) -> League {
+  League { ..league, first_day: samples.date(first_day) }
+}
+
+test "a league that shares ice with both doesn't make Winter compete with Fall" {
+  var leagues = [
+    from("2027-10-05", league_on("Open", 2, sheets: 2, [:tuesday], weeks: none)),
+    from("2028-01-04", league_on("Winter", 4, sheets: 2, [:tuesday, :thursday], weeks: none)),
+    from("2027-10-05", league_on("Fall", 2, sheets: 2, [:tuesday], weeks: none)),
+  ]
+  leagues[0].last_day = samples.date("2028-03-28")
+  leagues[1].starts[0].is_late = true
+  built = build(leagues, Options { effort: 1, seed: each(1..=6) })
+  expect built.weeks(1) == 3 and built.games.all(game => game.league != 1 or game.start == 1)
+}
+
+test "a league that plays on both nights doesn't make Tuesday's wait for Friday's" {
+  leagues = ["A", "B", "C"].map(name => league_on(name, 4, sheets: 3, [:tuesday], weeks: none)) + [
+    league_on("D", 8, sheets: 3, [:friday], weeks: none),
+    league_on("E", 2, sheets: 3, [:tuesday, :friday], weeks: each<SeasonWeeks?>(1, none)),
+  ]
+  built = build(leagues, Options { seed: each(1..=12) })
+  expect [0, 1, 2].map(league => built.weeks(league)).max() == 6 and built.weeks(3) == 10
+}
+
+test "a game that has to lengthen one of two seasons spares the one that ends last" {
+  (teams, weeks) = each(((3, 4), (4, 6)), ((4, 3), (6, 4)), ((3, 3), (4, 3)))
+  leagues = [
+    league_on("Tuesday", teams.0, sheets: 1, [:tuesday], weeks: none),
+    league_on("Friday", teams.1, sheets: 1, [:friday], weeks: none),
+    league_on("Either", 2, sheets: 1, [:tuesday, :friday], weeks: 1),
+  ]
+  built = build(leagues, Options { effort: 1, seed: each(1..=6) })
+  expect (built.weeks(0), built.weeks(1)) == weeks
 }
