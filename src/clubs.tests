@@ -154,3 +154,30 @@ pub fn on_one_sheet(seed: Int) -> List<League> {
 
   leagues
 }
+
+// Three leagues have no length, and often don't meet. A fourth has no week to spare, and may get in
+// the way of any of them. Half of these clubs have dates.
+pub fn around_a_fixed_league(seed: Int, most_teams: Int) -> List<League> {
+  var rng = random.stream(seed, 5)
+  var leagues = ["Open", "Mixed", "Night"].map(name => {
+    on_nights(name, rng.between(2, most_teams), nights: rng.between(1, 2), edit rng)
+  })
+
+  fixed = on_nights("Fixed", rng.between(2, 3), nights: rng.between(2, 4), edit rng)
+  leagues.push(League { ..fixed, weeks: fixed.game_count() })
+  if seed % 2 == 0 { leagues } else { dated(leagues, seed) }
+}
+
+// Its starts are all at one time of day, and mostly on the same sheet.
+fn on_nights(name: Str, team_count: Size, nights: Size, edit rng: Rng) -> League {
+  starts = rng.sample(Day.all[..4], nights).map(day => Start {
+    day,
+    minute: 18 * 60,
+    sheets: [Sheet(if rng.chance(0.9) { "A" } else { "B" })],
+    is_late: rng.chance(0.5),
+  })
+
+  var teams = List.filled_by(team_count, team => Team { name: "{name} {team}" })
+  if rng.chance(0.5) { teams[0].players.push(Player("Ann")) }
+  League { name, teams, starts, game_minutes: 120 }
+}

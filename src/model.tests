@@ -41,8 +41,8 @@ fn open_on(league: League, date: Date, start: Start) -> List<Sheet> {
 
 // Returns the Mondays of the first playing weeks. Without dates, any week will do for the first.
 pub fn mondays(league: League, count: Int) -> List<Date> {
-  first =
-    league.first_day else return List.filled_by(count, week => Date.from_day_number(4 + 7 * week))
+  first = league.first_day
+    else return List.filled_by(count, week => Date.from_day_number(10_959 + 7 * week))
   var found = List<Date>(), monday = first.monday()
   while found.size < count and league.starts.any(start => not start.sheets.is_empty()) {
     if league.last_day is some(last) and last < monday { break }
@@ -375,4 +375,91 @@ test "no draw ends two dated seasons that want the same ice on an earlier day" {
   }
 
   expect with_a_night_to_spare >= 10
+}
+
+// Returns the draw's leagues, each with a last day that ends its last week. Without dates, they get
+// the first day that `mondays` takes.
+fn as_drawn(built: Draw) -> List<League> {
+  List.filled_by(built.leagues.size, index => {
+    league = built.leagues[index]
+    weeks = mondays(league, built.weeks(index))
+    first_day = league.first_day else weeks[0]
+    last_day = league.last_day else plus(weeks[weeks.size - 1], 6)
+    League { ..league, weeks: none, first_day, last_day }
+  })
+}
+
+// Some game of one league could be on the ice with one of the other's, with the same sheet or
+// player, if nobody were away.
+fn meet(a: League, b: League) -> Bool {
+  [ours, theirs] = [a, b].map(league => {
+    at_home = League { ..league, teams: league.teams.map(team => Team { ..team, away: [] }) }
+    choices_of([at_home]).flat_map(choice => choice.bookings)
+  }) else panic("there are two")
+
+  ours.any(game => theirs.any(other => not fits([game], other, games_per_week: 1)))
+}
+
+// Returns the league, and the others without a length that it meets.
+fn with_rivals(built: Draw, league: Int) -> List<Int> {
+  drawn = as_drawn(built)
+  flexible(built).filter(other => other == league or meet(drawn[league], drawn[other]))
+}
+
+fn flexible(built: Draw) -> List<Int> {
+  List
+    .filled_by(built.leagues.size, index => index)
+    .filter(index => built.leagues[index].is_flexible())
+}
+
+fn last_game(built: Draw, index: Int) -> Date {
+  (league, games) = (built.leagues[index], built.games.filter(game => game.league == index))
+  games.map(game => date(league, game.week, league.starts[game.start])).max()
+    else panic("tiny clubs have games")
+}
+
+test "the last of some rivals could end a week sooner only if another league ended later" {
+  set_time_limit(120s)
+  var compared = 0
+  for seed in 0..400 {
+    leagues = clubs.around_a_fixed_league(seed, most_teams: 3)
+    built = build(leagues, Options { effort: 1 }) catch _ { continue }
+    for league in flexible(built) {
+      sunday = plus(last_game(built, league).monday(), -1)
+      rivals = with_rivals(built, league)
+      if rivals.any(rival => plus(sunday, 7) < last_game(built, rival)) { continue }
+
+      // A league that ends in an earlier week isn't spared, so it may run until that Sunday too.
+      var sooner = as_drawn(built)
+      for other in flexible(built) {
+        sooner[other].last_day = if rivals.has(other) {
+          sunday
+        } else {
+          max(sunday, last_game(built, other))
+        }
+      }
+
+      expect (seed, league, has_a_draw(sooner)) == (seed, league, false)
+      compared += 1
+    }
+  }
+
+  expect compared >= 500
+}
+
+test "seasons without a length that never meet get the fairest draw of their weeks" {
+  set_time_limit(120s)
+  var compared = 0
+  for seed in 0..600 {
+    leagues = clubs.around_a_fixed_league(seed, most_teams: 2)
+    built = build(leagues, Options { effort: 1 }) catch _ { continue }
+    if flexible(built).any(league => with_rivals(built, league).size > 1) { continue }
+    var booked = List<Booking>()
+    drawn = as_drawn(built)
+    best = fairest(drawn, choices_of(drawn), edit booked) else panic("there's a draw")
+    expect (seed, reported_unfairness(built)) == (seed, best)
+    compared += 1
+  }
+
+  expect compared >= 100
 }

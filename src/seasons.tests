@@ -1,5 +1,6 @@
 import ./club { Day, League, SeasonWeeks, Start }
 import ./club_file
+import ./draw { Draw }
 import ./samples
 import ./scheduler { Options, build }
 
@@ -65,4 +66,32 @@ test "a game that has to lengthen one of two seasons spares the one that ends la
   ]
   built = build(leagues, Options { effort: 1, seed: each(1..=6) })
   expect (built.weeks(0), built.weeks(1)) == weeks
+}
+
+// The third league has Sundays to itself, so it needn't be in anyone's way.
+test "the leagues of one night end when they would without those of another" {
+  set_time_limit(120s)
+  for seed in 0..40 {
+    var rng = random.new(seed)
+    sheets = rng.between(2, 4)
+    nights = [Day.tuesday, Day.friday].map(day => {
+      List.filled_by(
+        rng.between(1, 4),
+        _ => league_on(day.title, rng.between(3, 6), sheets, [day], none),
+      )
+    })
+
+    weeks: SeasonWeeks = rng.between(3, 6)
+    third = league_on("Third", rng.between(2, 4), sheets, [:tuesday, :friday, :sunday], weeks)
+    options = Options { effort: 1, seed }
+    built = build(nights[0] + nights[1] + [third], options)
+    for night in nights {
+      alone = build(night, options)
+      expect (seed, last_week(built, night[0].name)) == (seed, last_week(alone, night[0].name))
+    }
+  }
+}
+
+fn last_week(built: Draw, name: Str) -> u32? {
+  built.games.filter(game => built.leagues[game.league].name == name).map(game => game.week).max()
 }
