@@ -45,7 +45,7 @@ hundreds of weeks, can take 20 to 40 seconds. So can a large club with thousands
 | `game length` | Hours and minutes, up to 24:00. Include any time needed between games. |
 | `start` | A weekly start time, on the 24-hour clock. `late` marks it as late, `for` gives its games their own length, and `on` limits it to some sheets. Those that it has come in that order. |
 | `team` | A team's name, and then its players, if they're known, with commas between them. |
-| `weeks` | Optional, up to 1000. Without it or `last day`, the season is as short as the search can make it. If several such leagues compete for ice or players, that's only so of the one that ends last. |
+| `weeks` | Optional, up to 1000. Without it or `last day`, the season is as short as the search can make it. If several such leagues compete for ice or players, that's only so of the one that ends last. Two that only share ice or players with a league that has `weeks` or `last day` don't compete, and if its games must lengthen one of them, the one that ends last is spared. |
 | `games per week` | Optional, up to 1000. The most that a team may play in a week, which is 1 by default. |
 
 Case, spacing, invisible characters and the style of an apostrophe or a hyphen don't matter in names,
@@ -179,6 +179,10 @@ accepts exactly the draws in which:
   end the last such season in an earlier week, or two on the same ice on an earlier day. Fairness is
   then compared only where there's one such season. Where starts have their own lengths, only the
   seasons' ends are compared.
+- That a league costs nothing needless to one that it never meets. Three leagues without a length are
+  drawn around one that has a length. On 400 such clubs, the model can't end a league and its rivals a
+  week sooner, and on those of 600 in which none meet, it finds no fairer draw. On 40 larger clubs, one
+  night's leagues end when they do without the other night's.
 - That a season without `weeks` doesn't take long to wait for ice or a player, on five timed clubs.
 - The reasons under "No draw was found". On drawn clubs, with dates and without, and with starts' own
   lengths, the leftover games, each reason and each count match a model that works from the games of

@@ -56,12 +56,12 @@ pub fn build(leagues: [League], options: Options = Options {}) -> Draw fails NoD
     fail :impossible(found)
   }
 
-  first_lengths = leagues.map(first_length)
-  var work = Board(leagues, first_lengths), rng = random.new(options.seed)
+  shortest = Board(leagues, leagues.map(first_length))
+  var work = copy shortest, rng = random.new(options.seed)
   patience = options.effort * placing_steps_per_effort
   place_fixed_seasons(edit work, leagues, patience, edit rng)
   place_flexible_seasons(edit work, leagues, patience, edit rng)
-  seasons.shorten(edit work, first_lengths, options.effort * shortening_steps_per_effort, edit rng)
+  seasons.shorten(edit work, shortest, options.effort * shortening_steps_per_effort, edit rng)
   balancing.balance(edit work, options.effort * balancing_tries_per_effort, edit rng)
 
   games = work.games()

@@ -1,24 +1,34 @@
 // Shortens the seasons that have no set length. They grow wherever games happen to be left over, so
-// one league may have taken weeks that it could have shared with those that it competes with.
+// one league may have taken weeks that it could have shared with others.
 import random { Rng }
 import ./board { Board }
+import ./club { minutes_per_week }
 import ./placing
 
-// The board has to be full, and stays so. No league's season can be shorter than its
-// `fewest_weeks`.
-pub fn shorten(edit board: Board, fewest_weeks: [Int], patience: Int, edit rng: Rng) {
-  for group in competing_groups(board) {
-    flexible = group.filter(league => board.leagues[league].can_grow)
-    earliest =
-      flexible.map(league => board.end_after(league, fewest_weeks[league])).max() else continue
-    shorten_group(edit board, flexible, earliest, patience, edit rng)
+// The board has to be full, and stays so. `shortest` is the same board before any season grew, and
+// no season can be shorter than it is there.
+pub fn shorten(edit board: Board, shortest: Board, patience: Int, edit rng: Rng) {
+  flexible = flexible_leagues(board)
+  if flexible.is_empty() { return }
+  cut_weeks(edit board, flexible, shortest, patience, edit rng)
+  if not board.has_dates() { return }
+
+  // Only now is it known which seasons meet.
+  groups = competing_groups(board).filter(group => group.size > 1)
+  for group in groups.sorted_by(each => -last_start(board, each, last_end(board, each))) {
+    cut_days(edit board, group, patience, edit rng)
   }
 }
 
-// Groups the leagues that can get in each other's way, even if only through a third.
+fn flexible_leagues(board: Board) -> List<Int> {
+  List.filled_by(board.leagues.size, league => league).filter(each => board.leagues[each].can_grow)
+}
+
+// Groups the flexible leagues that can get in each other's way, even if only through a third such
+// league.
 fn competing_groups(board: Board) -> List<List<Int>> {
   var groups = List<List<Int>>()
-  for league in 0..board.leagues.size {
+  for league in flexible_leagues(board) {
     rivals = groups.filter(group => group.any(other => board.leagues_compete(league, other)))
     groups.retain(group => not rivals.has(group))
     groups.push(rivals.flat_map(group => group) + [league])
@@ -27,29 +37,48 @@ fn competing_groups(board: Board) -> List<List<Int>> {
   groups
 }
 
-fn shorten_group(
-  edit board: Board,
-  flexible: [Int],
-  earliest_end: Int,
-  patience: Int,
-  edit rng: Rng,
-) {
-  grown = ends(board)
-  for week in reverse earliest_end / 7..last_end(board, flexible) / 7 {
-    if not try_end(edit board, flexible, week * 7, patience, edit rng) { break }
-  }
+// Gives every season the same end, and then takes a week from each in turn until it's stuck. So a
+// season that ends sooner has room for the games that leave one that ends later.
+fn cut_weeks(edit board: Board, flexible: [Int], shortest: Board, patience: Int, edit rng: Rng) {
+  (grown, fewest, last) = (ends(board), ends(shortest), last_end(board, flexible))
+  for league in flexible { board.set_end(league, last) }
 
-  // With dates, rivals end as early in their last week as they can.
-  if board.has_dates() and flexible.size > 1 {
-    monday = last_end(board, flexible)
-    for end in reverse monday - 6..monday {
-      if not try_end(edit board, flexible, end, patience, edit rng) { break }
+  var stuck = List<Int>()
+  for week in reverse 0..last / 7 {
+    end = week * 7
+
+    // Those that are sure to be stuck come first, and then the one that would end last.
+    turns = flexible
+      .filter(league => board.leagues[league].end == end + 7)
+      .sorted_by(
+        league => (fewest[league] <= end, -last_start(board, [league], end), grown[league])
+      )
+    for league in turns {
+      // Rivals are lengthened together, so once one is stuck, the rest keep what they grew to.
+      if end < grown[league] and stuck.any(other => shortest.leagues_compete(league, other)) {
+        continue
+      }
+
+      if end < fewest[league] or not try_end(edit board, [league], end, patience, edit rng) {
+        stuck.push(league)
+      }
     }
   }
+}
 
-  // That lengthened the shorter seasons, which now give back the weeks that they don't need.
-  for league in flexible {
-    for week in reverse grown[league] / 7..board.leagues[league].end.ceil_div(7) {
+// Ends these rivals as early in their last week as they can, even if that lengthens a season that
+// ends in an earlier week.
+fn cut_days(edit board: Board, group: [Int], patience: Int, edit rng: Rng) {
+  (before, monday) = (ends(board), last_end(board, group))
+  earlier = flexible_leagues(board).filter(league => before[league] <= monday - 7)
+  for league in earlier { board.set_end(league, monday - 7) }
+  for end in reverse monday - 6..monday {
+    if not try_end(edit board, group, end, patience, edit rng) { break }
+  }
+
+  // The earlier seasons now give back the weeks that they don't need.
+  for league in earlier.sorted_by(each => -last_start(board, [each], before[each])) {
+    for week in reverse before[league] / 7..board.leagues[league].end.ceil_div(7) {
       if not try_end(edit board, [league], week * 7, patience, edit rng) { break }
     }
   }
@@ -71,4 +100,17 @@ fn ends(board: Board) -> List<Int> { board.leagues.map(league => league.end) }
 
 fn last_end(board: Board, leagues: [Int]) -> Int {
   leagues.map(league => board.leagues[league].end).max() else panic("there's a league")
+}
+
+// Returns the minute of the last start with open ice that these leagues have before that day.
+fn last_start(board: Board, leagues: [Int], end: Int) -> Int {
+  starts = leagues.flat_map(league => board.leagues[league].starts)
+  for week in reverse 0..end / 7 {
+    open = starts.filter(start => board.is_open(week, start))
+    if open.map(start => board.starts[start].begins).max() is some(begins) {
+      return week * minutes_per_week + begins
+    }
+  }
+
+  0
 }

@@ -1,4 +1,4 @@
-import ./club { Day, League, SeasonWeeks, Start }
+import ./club { Closure, Day, League, SeasonWeeks, Start }
 import ./club_file
 import ./draw { Draw }
 import ./samples
@@ -94,4 +94,29 @@ test "the leagues of one night end when they would without those of another" {
 
 fn last_week(built: Draw, name: Str) -> u32? {
   built.games.filter(game => built.leagues[game.league].name == name).map(game => game.week).max()
+}
+
+test "rivals end on the earliest day, even if that lengthens a season that ends sooner" {
+  var leagues = [
+    from("2027-10-18", league_on("Open", 2, sheets: 1, [:tuesday, :wednesday, :friday], none)),
+    from("2027-10-18", league_on("Mixed", 2, sheets: 1, [:tuesday, :wednesday, :friday], none)),
+    from("2027-10-04", league_on("Early", 2, sheets: 1, [:monday], weeks: none)),
+    from("2027-10-04", league_on("Either", 2, sheets: 1, [:monday, :tuesday], weeks: none)),
+  ]
+
+  // Either has a Monday that Early wants, and a Tuesday that the rivals want.
+  leagues[3].closures = [Closure { dates: samples.dates("2027-10-05", "2027-10-18") }]
+  leagues[3].last_day = samples.date("2027-10-19")
+  built = build(leagues, Options { effort: 1, seed: each(1..=6) })
+  expect built.games.filter_map(game => built.date(game)).map(date => "{date}")
+    == ["2027-10-04", "2027-10-11", "2027-10-19", "2027-10-20"]
+}
+
+test "seasons that can end before another begins don't run on into it" {
+  var leagues =
+    ["Open", "Mixed"].map(name => from("2027-10-05", league_on(name, 4, 3, [:tuesday], none)))
+  leagues.push(from("2027-11-02", league_on("Winter", 4, 3, [:tuesday, :thursday], none)))
+  leagues[2].starts[0].is_late = true
+  built = build(leagues, Options { effort: 1, seed: each(1..=6) })
+  expect max(built.weeks(0), built.weeks(1)) == 4 and built.late_games(2, 0) == 0
 }
