@@ -1,5 +1,5 @@
 #!/usr/bin/env python3
-# A league without `weeks` may have to wait until others have finished with the ice. Finding that out
+# A league without `weeks` may have to wait for the ice, or for a team that is away. Finding that out
 # shouldn't take much longer than being told. This compares processor time, so that it holds on any
 # machine, however busy.
 import itertools
@@ -60,3 +60,21 @@ for teams, player in itertools.product([2, 3], ["", "Ann"]):
     weeks = busy_weeks + (teams - 1 if player else teams * (teams - 1) // 2)
     found = seconds_for(club + league("Waiting", teams, starts, None, player), weeks)
     compare(found, seconds_for(club + league("Waiting", teams, starts, weeks - 1, player), None))
+
+
+def with_absences(teams, starts, weeks, absences):
+    lines = ["sheets: A, B, C, D, E, F"] + league("Away", teams, starts, weeks)
+    return lines + ["first day: 2027-10-04"] + [f"away: T{team}: {days}" for team, days in absences]
+
+
+def compare_absences(teams, starts, weeks, absences):
+    found = seconds_for(with_absences(teams, starts, None, absences), weeks)
+    compare(found, seconds_for(with_absences(teams, starts, weeks, absences), weeks))
+
+
+# One team is away until the new year, from a league that takes any free ice, or has two nights.
+DAYS = ["Mon", "Tue", "Wed", "Thu", "Fri", "Sat", "Sun"]
+any_time = [f"{day} {hour}:00" for day in DAYS for hour in range(9, 20, 2)]
+two_nights = [f"{day} {time}" for day in ["Tue", "Thu"] for time in ["16:15", "18:30", "20:45 late"]]
+compare_absences(24, any_time, 35, [(0, "2027-10-04 to 2027-12-31")])
+compare_absences(16, two_nights, 28, [(0, "2027-10-04 to 2027-12-31")])
