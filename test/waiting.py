@@ -8,6 +8,7 @@ import random
 import re
 import resource
 import subprocess
+from datetime import date, timedelta
 
 MOST_TIMES_SLOWER = 8
 
@@ -78,3 +79,14 @@ any_time = [f"{day} {hour}:00" for day in DAYS for hour in range(9, 20, 2)]
 two_nights = [f"{day} {time}" for day in ["Tue", "Thu"] for time in ["16:15", "18:30", "20:45 late"]]
 compare_absences(24, any_time, 35, [(0, "2027-10-04 to 2027-12-31")])
 compare_absences(16, two_nights, 28, [(0, "2027-10-04 to 2027-12-31")])
+
+# Drawn teams are away for drawn weeks. With ice to spare, the season only has to wait for the team
+# that misses the most. No absence begins after the others could have finished.
+monday = lambda week: date(2027, 10, 4) + timedelta(weeks=week)
+for away_count in [1, 1, 2, 3]:
+    teams, starts = rng.randint(12, 20), rng.sample(any_time, rng.randint(10, 30))
+    lengths, absences = rng.sample(range(10, 60, 5), away_count), []
+    for team, length in zip(rng.sample(range(teams), away_count), lengths):
+        first = rng.randrange(5)
+        absences.append((team, f"{monday(first)} to {monday(first + length) - timedelta(days=1)}"))
+    compare_absences(teams, starts, teams - 1 + max(lengths), absences)
