@@ -130,9 +130,10 @@ two teams, may be in any order. It refuses one that breaks any rule, including t
 `club_file.parse` reads the file, and `report` writes the text. examples/library.stet is a whole
 program that uses it.
 
-The search places games one at a time and evicts those in the way (src/placing.stet), and shortens
-any seasons that grew too long (src/seasons.stet). It then moves chains of games, and keeps each
-change that's no less fair (src/balancing.stet, src/fairness.stet).
+The search begins each season at the fewest weeks that its ice and its teams' absences allow. It places
+games one at a time and evicts those in the way (src/placing.stet), and shortens any seasons that grew
+too long (src/seasons.stet). It then moves chains of games, and keeps each change that's no less fair
+(src/balancing.stet, src/fairness.stet).
 
 ## What's proved, and what's tested
 
@@ -183,7 +184,8 @@ accepts exactly the draws in which:
   drawn around one that has a length. On 400 such clubs, the model can't end a league and its rivals a
   week sooner, and on those of 600 in which none meet, it finds no fairer draw. On 40 larger clubs, one
   night's leagues end when they do without the other night's.
-- That a season without `weeks` doesn't take long to wait for ice or a player, on five timed clubs.
+- That a season without `weeks` doesn't take long to wait for ice, a player or a team that's away,
+  on eleven timed clubs.
 - The reasons under "No draw was found". On drawn clubs, with dates and without, and with starts' own
   lengths, the leftover games, each reason and each count match a model that works from the games of
   the best attempt.

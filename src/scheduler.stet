@@ -56,7 +56,7 @@ pub fn build(leagues: [League], options: Options = Options {}) -> Draw fails NoD
     fail :impossible(found)
   }
 
-  shortest = Board(leagues, leagues.map(first_length))
+  shortest = shortest_seasons(leagues)
   var work = copy shortest, rng = random.new(options.seed)
   patience = options.effort * placing_steps_per_effort
   place_fixed_seasons(edit work, leagues, patience, edit rng)
@@ -68,6 +68,13 @@ pub fn build(leagues: [League], options: Options = Options {}) -> Draw fails NoD
   minutes = validity.beginnings(leagues, games) else panic("the search keeps to playing weeks")
   in_order = work.all_games().sorted_by(game => minutes[game]).map(game => games[game])
   Draw.of(leagues, in_order) else panic("the search placed games that break a rule")
+}
+
+// Returns an empty board, on which no season is longer than it has to be.
+fn shortest_seasons(leagues: [League]) -> Board {
+  var empty = Board(leagues, leagues.map(first_length))
+  seasons.wait_for_every_team(edit empty)
+  empty
 }
 
 fn first_length(league: League) -> Int {

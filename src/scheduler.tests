@@ -122,7 +122,7 @@ test "when no draw is found, each reason and its count are true of the best atte
     left = leftovers_of(leagues) catch :impossible(_) { continue }
 
     // A NoDraw doesn't hold the attempt, so this makes the same one again.
-    var work = Board(leagues, leagues.map(first_length)), rng = random.new(quick.seed)
+    var work = shortest_seasons(leagues), rng = random.new(quick.seed)
     _ = place_fixed_seasons(edit work, leagues, placing_steps_per_effort, edit rng) catch _ {}
     reasons.expect_true(leagues, work.games(), left)
     seen.extend(left.flat_map(game => game.blocks.map(block => block.reason)))

@@ -1,9 +1,31 @@
-// Shortens the seasons that have no set length. They grow wherever games happen to be left over, so
-// one league may have taken weeks that it could have shared with others.
+// Finds the lengths of the seasons that have none set. They grow wherever games happen to be left
+// over, so one league may have taken weeks that it could have shared with others.
 import random { Rng }
 import ./board { Board }
 import ./club { minutes_per_week }
 import ./placing
+
+// Lengthens each season until all of its teams have been home for enough starts to play their
+// games. No shorter season has a draw, and a search would take long to find that out a week at a
+// time.
+pub fn wait_for_every_team(edit board: Board) {
+  for league in flexible_leagues(board) {
+    entry = copy board.leagues[league]
+    var unplayed = entry.teams.map(_ => entry.teams.size - 1), week = 0
+    while unplayed.any(games => games > 0) {
+      if board.leagues[league].end == week * 7 { board.set_end(league, (week + 1) * 7) }
+      for index, team in entry.teams {
+        starts = entry.starts.count(start => {
+          board.is_open(week, start) and not board.slots[start][week].away.has(team)
+        })
+
+        unplayed[index] -= min(starts, entry.games_per_week)
+      }
+
+      week += 1
+    }
+  }
+}
 
 // The board has to be full, and stays so. `shortest` is the same board before any season grew, and
 // no season can be shorter than it is there.

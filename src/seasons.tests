@@ -120,3 +120,14 @@ test "seasons that can end before another begins don't run on into it" {
   built = build(leagues, Options { effort: 1, seed: each(1..=6) })
   expect max(built.weeks(0), built.weeks(1)) == 4 and built.late_games(2, 0) == 0
 }
+
+test "before any search, a season is as long as the team that's away needs" {
+  (last_day_away, games_per_week, weeks) =
+    each(("2027-10-18", 1, 5), ("2027-10-21", 1, 6), ("2027-10-18", 2, 4), ("2027-10-18", 3, 4))
+  var league = from("2027-10-04", league_on("Open", 4, sheets: 2, [:monday, :thursday], none))
+  league.games_per_week = games_per_week
+  league.teams[3].away = [samples.dates("2027-10-04", last_day_away)]
+  var board = Board([league], [1])
+  wait_for_every_team(edit board)
+  expect board.leagues[0].weeks.size == weeks
+}
