@@ -309,6 +309,16 @@ pub fn Board.opening(
   Opening { spot: Spot { week, start, sheet }, price: evicted.sum(other => prices[other]), evicted }
 }
 
+// No opening for a lifted game in that week costs less than this, since a team that has all its
+// games for the week has to lose one.
+pub fn Board.least_price(self, game: Int, week: Int, prices: [Int]) -> Int {
+  [@pairings[game].first, @pairings[game].second].sum(team => {
+    games = @team_games[team][week]
+    if games.size < @league_of(game).games_per_week { return 0 }
+    prices[games.min_by(other => prices[other]) else panic("a week allows a game")]
+  })
+}
+
 fn Board.are_linked(self, a: Pairing, b: Pairing) -> Bool {
   [a.first, a.second].any(team => @is_linked[team][b.first] or @is_linked[team][b.second])
 }

@@ -1,4 +1,6 @@
 import ./club_file
+import ./clubs
+import ./placing
 
 // Games 0, 1 and 2 are Rocks v Brooms, Rocks v Hacks and Brooms v Hacks. Game 3 is Bats v Owls.
 fn sample_board() -> Board {
@@ -65,4 +67,20 @@ test "a season that's cut short loses only the games in its last weeks" {
   board.set_weeks(0, 3)
   expect board.spots.map(spot => spot is not none) == [true, false, false, true]
   expect opening_for(board, 1, week: 2, start: 1).evicted == []
+}
+
+test "no opening in a week costs less than its least price" (seed: u32) {
+  var rng = random.new(seed)
+  leagues = clubs.with_lengths(clubs.crowded(seed), seed)
+  var board = Board(leagues, [3, 3, 3])
+  _ = placing.place(edit board, board.all_games(), 100, edit rng)
+  prices = board.pairings.map(_ => rng.between(1, 9))
+  game = rng.below(board.pairings.size)
+  if board.spots[game] is not none { board.lift(game) }
+  for week in board.league_of(game).weeks {
+    for start in board.league_of(game).starts {
+      opening = board.opening(game, week, start, prices, edit rng)
+      expect board.least_price(game, week, prices) <= opening.price
+    }
+  }
 }

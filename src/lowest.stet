@@ -5,9 +5,11 @@ pub type Lowest { price: Int, ties: Int }
 
 pub fn Lowest.new() -> Lowest { Lowest { price: Int.max_value(), ties: 0 } }
 
+pub fn Lowest.could_take(self, price: Int) -> Bool { price <= @price }
+
 // Returns true if this candidate should replace the one that's been picked so far.
 pub fn Lowest.offer(edit self, price: Int, edit rng: Rng) -> Bool {
-  if price > @price { return false }
+  if not @could_take(price) { return false }
   @ties = if price < @price { 1 } else { @ties + 1 }
   @price = price
   @ties == 1 or rng.below(@ties) == 0

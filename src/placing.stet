@@ -75,10 +75,18 @@ fn cheapest_opening(board: Board, game: Int, slots: Int, prices: [Int], edit rng
   (weeks, starts) = (board.league_of(game).weeks, board.league_of(game).starts)
   slot_count = board.slot_count(game)
   offset = rng.below(slot_count)
-  var lowest = Lowest(), best: Opening? = none, compared = 0
-  for step in 0..slot_count {
+  var lowest = Lowest(), best: Opening? = none, compared = 0, step = 0
+  while step < slot_count {
     slot = (offset + step) % slot_count
     (week, start) = (weeks[slot / starts.size], starts[slot % starts.size])
+
+    // Most weeks cost too much at any start, and a league may have dozens of starts.
+    if not lowest.could_take(board.least_price(game, week, prices)) {
+      step += starts.size - slot % starts.size
+      continue
+    }
+
+    step += 1
     if not board.can_play(game, week, start) { continue }
     opening = board.opening(game, week, start, prices, edit rng)
     if opening.evicted.is_empty() { return opening }
