@@ -63,18 +63,19 @@ fn competing_groups(board: Board) -> List<List<Int>> {
 // season that ends sooner has room for the games that leave one that ends later.
 fn cut_weeks(edit board: Board, flexible: [Int], shortest: Board, patience: Int, edit rng: Rng) {
   (grown, fewest, last) = (ends(board), ends(shortest), last_end(board, flexible))
+  groups = competing_groups(board)
   for league in flexible { board.set_end(league, last) }
 
   var stuck = List<Int>()
   for week in reverse 0..last / 7 {
     end = week * 7
 
-    // Those that are sure to be stuck come first, and then the one that would end last.
-    turns = flexible
-      .filter(league => board.leagues[league].end == end + 7)
-      .sorted_by(
-        league => (fewest[league] <= end, -last_start(board, [league], end), grown[league])
-      )
+    // The group that would end last goes first. Within one, a league that's sure to be stuck goes
+    // first, and then the shortest, so that none is stretched just to take a rival's last week.
+    turns = groups
+      .map(group => group.filter(league => board.leagues[league].end == end + 7))
+      .sorted_by(group => -last_start(board, group, end))
+      .flat_map(group => group.sorted_by(league => (fewest[league] <= end, grown[league])))
     for league in turns {
       // Rivals are lengthened together, so once one is stuck, the rest keep what they grew to.
       if end < grown[league] and stuck.any(other => shortest.leagues_compete(league, other)) {

@@ -131,3 +131,14 @@ test "before any search, a season is as long as the team that's away needs" {
   wait_for_every_team(edit board)
   expect board.leagues[0].weeks.size == weeks
 }
+
+test "a short season isn't stretched for a rival unless the two then end in an earlier week" {
+  leagues = [
+    league_on("Short", 2, sheets: 1, [:tuesday], weeks: none),
+    league_on("Long", 4, sheets: 1, [:tuesday, :wednesday], weeks: none),
+  ]
+  var board = Board(leagues, [1, 4]), rng = random.new(1)
+  expect placing.place(edit board, board.all_games(), 1000, edit rng).is_empty()
+  shorten(edit board, Board(leagues, [1, 3]), 1000, edit rng)
+  expect board.leagues.map(league => league.weeks.size) == [1, 4]
+}
