@@ -162,6 +162,4 @@ pub proof fn an_obstacle_rules_out_a_draw(
 pub proof fn a_season_of_no_weeks_has_no_open_ice(league: League, shortfall: Shortfall, week: Int) {
   require falls_short(league, shortfall), shortfall.weeks == 0, 0 <= week <= calendar.last_week
   claim not calendar.is_playing_week(league, week)
-
-  prove not calendar.playing_weeks(league).has(week)
 }
