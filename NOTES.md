@@ -35,15 +35,15 @@ None.
   or players are lengthened together, and don't take turns. The one that ends last ends as early as
   the search can make it, even if another has to be longer for that. Leagues whose seasons don't meet
   on the calendar don't compete.
-- Sharing ice or players with the same third league, which has `weeks` or `last day`, doesn't make two
-  leagues compete. If its games must lengthen one of the two, the one that ends last is spared, and
-  within a week that's the one with the later start. The other isn't pushed into a later week than the
-  spared one would have reached.
 - With dates, that's to the day: the last game of such competing leagues is on as early a date as the
   search can manage, even if a later night of that week would have saved a late game. A league that
   competes with no other such league only gets as few weeks as it can, as it does without dates.
 - Two such leagues that each compete with a third such league count as competing for that last date.
   But neither is kept longer just because the other is long.
+- Sharing ice or players with the same third league, which has `weeks` or `last day`, doesn't make two
+  leagues compete. If its games must lengthen one of the two, the one that ends last is spared, and
+  within a week that's the one with the later start. The other isn't pushed into a later week than the
+  spared one would have reached.
 - Short and long games aren't shared out evenly among a league's teams.
 - Counts are evened within each league. After that, the search prefers fewer late games and byes,
   shared across leagues, and last of all it avoids long runs of byes.

@@ -21,7 +21,8 @@ output couldn't be written.
 
 A few leagues take about a second. A full week of 21 leagues of 16 teams takes about 10 seconds, and
 one league of 100 teams up to a minute. Many leagues without `weeks` on the same ice, or a season of
-hundreds of weeks, can take 20 to 40 seconds. So can a large club with thousands of `closed` lines.
+hundreds of weeks, can take from 20 seconds to several minutes. A large club with thousands of `closed`
+lines can take 40 seconds, and a league of 24 with 42 starts a week and few byes takes about 10.
 
 ## The file
 
