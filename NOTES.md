@@ -20,60 +20,61 @@ None.
 8. A week without ice for our league is nobody's bye.
 9. Our game lasts as long as its start says, or as long as our league says if the start gives no
    length. Every rule above goes by that length.
-10. A league that we never meet costs us no needless late game or week.
+10. A league that's never our rival for ice or players costs us no needless late game or week.
 
 ## Other rules
-- A week runs from Monday to Sunday. Without dates, every league starts in the same week. With them,
-  each league numbers its own playing weeks, and clock changes are ignored.
-- A team plays at most once in a week, unless its league allows more with `games per week`.
+**Time**
+- Without dates, every league starts in the same week, which runs from Monday to Sunday.
 - A game may start in the minute that another ends, on the same sheet or with the same player. One
   that runs past midnight, even on Sunday, holds its sheet and its players until it ends.
-- Byes are counted for a team, over its own league's season. A season with neither `weeks` nor
-  `last day` gets as few weeks as the search can manage, even if that takes late games, and ends with
-  its last game.
-- Leagues with `weeks` or `last day` come first for the ice. Leagues with neither that compete for ice
-  or players are lengthened together, and don't take turns. The one that ends last ends as early as
-  the search can make it, even if another has to be longer for that. Leagues whose seasons don't meet
-  on the calendar don't compete.
-- With dates, that's to the day: the last game of such competing leagues is on as early a date as the
-  search can manage, even if a later night of that week would have saved a late game. A league that
-  competes with no other such league only gets as few weeks as it can, as it does without dates.
-- Two such leagues that each compete with a third such league count as competing for that last date.
-  But neither is kept longer just because the other is long.
-- Sharing ice or players with the same third league, which has `weeks` or `last day`, doesn't make two
-  leagues compete. If its games must lengthen one of the two, the one that ends last is spared, and
-  within a week that's the one with the later start. The other isn't pushed into a later week than the
-  spared one would have reached.
-- Short and long games aren't shared out evenly among a league's teams.
-- Counts are evened within each league. After that, the search prefers fewer late games and byes,
-  shared across leagues, and last of all it avoids long runs of byes.
-- A late game is added just to even the counts, until a league's teams are within one of each other,
-  and no further. If a shared player forces one team to play late often, its whole league does.
-- Names that nearly match get no warning. "Ann Lee (skip)" isn't "Ann Lee", and two names with only a
-  space or a tab between them are one person.
 - A league with fewer than two teams has no games, and isn't an error. With dates and no start, it has
   no weeks, whatever its `weeks` says.
-- The file may not repeat a sheet, a league, or a league's team, start or setting, or list a player
-  twice on one team.
-- A player's name can't contain `,` `:` `#` `;` `&` `/` `+` `|` or the word "and". A sheet's name can
-  contain `#` only if every sheet's does. A team with a roster can't have `#` and then a space in its
-  name.
+- A flexible season, which has neither `weeks` nor `last day`, ends with its last game, and gets as few
+  weeks as the search can manage, even if that takes late games. Two leagues are rivals if their games
+  could be on the ice at the same time, with a sheet or a player in common. With dates, that has to be
+  within both seasons.
+  - Flexible rivals form a group, which takes in their flexible rivals too. They're lengthened
+    together, and don't take turns. The one that ends last ends as early as it can, even if another
+    has to be longer for that. But two that are only linked through a third aren't kept longer just
+    because the other is long.
+  - With dates, a group of two or more ends on the earliest day that it can, even if a later night of
+    that week would have saved a late game.
+  - A league with `weeks` or `last day` comes first for the ice, and links no others into a group. If
+    its games must lengthen one of two flexible seasons, the one that ends last is spared, and within
+    a week that's the one with the later start. The other isn't pushed into a later week than the
+    spared one would have reached.
+
+**Fairness**
+- Only byes and late games are evened, and not short and long games. A team's byes are counted over its
+  own league's season. Counts are evened within each league first. After that, the search prefers
+  fewer late games and byes, shared across leagues, and last of all it avoids long runs of byes.
+- A late game is added just to even the counts, until a league's teams are within one of each other,
+  and no further. If a shared player forces one team to play late often, its whole league does.
+
+**The file**
+- It may not repeat a sheet, a league, or a league's team, start or setting, or list a player twice on
+  one team.
+- A player's name can't contain `,` `:` `#` `;` `&` `/` `+` `|` or the word "and", and two names with
+  only a space or a tab between them are one person. A sheet's name can contain `#` only if every
+  sheet's does. A team with a roster can't have `#` and then a space in its name.
 - All that follows a start's `on` is sheets' names. So a `for` there is refused as a sheet that the
   club doesn't have, unless it's part of a sheet's name.
 - Any white space at the start of a line is an indent. A league's own `league` line counts among the
   earlier lines whose indent makes a `closed` line need one.
-- Dates that are too far apart, or both `weeks` and `last day`, are blamed on the later line. A last day
-  before the first is blamed on `last day`, and a missing `first day` on the `league` line.
-- The limits on dates are on those that are given. A season may run on past them.
-- The file's lines end with LF or CR LF. Any other line break inside a line is refused.
-- If a library caller spells a sheet in several ways, its games have the first spelling.
-- A library caller may give both `weeks` and a last day, and the season ends at whichever comes first.
-  Its dates may be more than 1,000 days apart. If a league lacks a first day while any has a date, no
-  draw is possible.
+- The limits on dates are on those that are given, and a season may run on past them. Dates that are
+  too far apart, or both `weeks` and `last day`, are blamed on the later line. A last day before the
+  first is blamed on `last day`, and a missing `first day` on the `league` line.
+
+**When there's no draw**
 - For a season that's too short, the games that fit in a week are those of a week with nothing closed.
   One with no playing weeks is told just that, and a library caller gets a shortfall of 0 weeks. A
   league with no start at all is told that instead.
-- A start at which a team is away is blamed on that alone, or on both teams if both are away. "Every
-  sheet is taken" means every sheet that's open to the league at that start.
 - When the search gives up, the command explains three leftover games of each league and counts the
-  rest. The library returns them all.
+  rest, and the library returns them all. If both teams are away at a start, both are blamed. "Every
+  sheet is taken" means every sheet that's open to the league at that start.
+
+**The library**
+- If a caller spells a sheet in several ways, its games have the first spelling.
+- A caller may give both `weeks` and a last day, and the season ends at whichever comes first. Its
+  dates may be more than 1,000 days apart. If a league lacks a first day while any has a date, no draw
+  is possible.

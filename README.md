@@ -58,7 +58,7 @@ so "Ann McKay" is "ann mc kay". The same name is the same person, or the same sh
 | Every Unicode dash (category Pd, such as U+2010 to U+2015 and U+FF0D), the minus sign (U+2212) and the hyphen bullet (U+2043) | `-` |
 | White space, control characters (U+0000 to U+001F and U+007F to U+009F), and Unicode's default ignorable characters, such as a soft hyphen or a zero-width space | nothing |
 
-A line break inside one of the file's lines is refused, even in a name.
+The file's lines end with LF or CR LF. Any other line break inside a line is refused, even in a name.
 
 ## A start's own game length
 
