@@ -145,6 +145,12 @@ test "a start needs a real day, time and sheets" {
   expect mistake_after_sample("start: Wed 7:00 on Z") == "12: the club has no sheet named Z"
 }
 
+test "a no-break space separates a closure's words, but not a start's" {
+  expect mistake_after_dates("closed: 2027-11-02\u{a0}on\u{a0}A") == "no mistake"
+  start = each("Wed\u{a0}7:00", "Wed 7:00\u{a0}late", "Wed 7:00 on\u{a0}A")
+  expect mistake_after_sample("start: {start}").starts_with("12: expected a start such as")
+}
+
 test "a start's length has to be there, well written and in range" {
   length = each("", "0:00", "24:01", "90", "1:5", "1:60", "-1:30", "1:30h", "late", "for 1:30")
   expect mistake_after_sample("start: Wed 7:00 for {length} {each("", "on A")}")
@@ -305,4 +311,19 @@ test "the calendar's lines are suggested only for a file with dates" {
   expect mistake_after_sample("teams: X")
     == "12: expected team, start, game length, weeks or games per week"
   expect mistake_after_dates("teams: X").contains("first day, last day, closed, away")
+}
+
+test "a league's lines are checked in order, then its absences, its days and what it lacks" {
+  mistakes: List<(Text, Text)> = [
+    ("weeks: 0", "expected a number from 1 to 1000"),
+    ("away: Hacks: 2027-11-02", "this league has no team named Hacks"),
+    ("first day: 2027-11-02", "the last day is before the first day"),
+    ("", "Open has no `game length`"),
+  ]
+
+  // The league's name is taken too. Each mistake is on a later line than those that it outranks.
+  first = each(0..mistakes.size)
+  lines = mistakes[first..].reversed().map(mistake => mistake.0).join("\n")
+  expect mistake_after_dates("league: Open\nlast day: 2027-11-01\n{lines}")
+    .ends_with(mistakes[first].1)
 }

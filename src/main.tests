@@ -42,6 +42,33 @@ test "a draw is printed from a file or from standard input" with scenarios {
   })
 }
 
+test "standard input may come from Windows, and have a league that isn't full yet" with scenarios {
+  club = """
+    \u{feff}# Not full yet
+    sheets: A
+    league: Juniors
+      game length: 1:00
+      weeks: 2
+      start: Sat 9:00
+      team: Cubs: Ann Lee
+
+    """
+
+  stdout = """
+    Juniors: 1 team, 2 weeks
+
+    Week  Day  Start  Sheet  Game
+
+    Team  Late games  Byes  Bye weeks
+    Cubs           0     2  1, 2
+
+    """
+
+  with_file(sample, () => {
+    expect run_command("-", input: club.replace("\n", "\r\n")) == CommandResult { stdout }
+  })
+}
+
 test "with no draw, it exits with 1 and prints only the reason" with scenarios {
   with_file(sample, () => {
     expect run_command("-", input: sample.replace("Bo", "Ann")) == CommandResult {

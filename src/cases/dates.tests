@@ -217,3 +217,39 @@ test "in a league with no indents, `closed` is that league's alone" with scenari
 
   expect run_on(club) == CommandResult { stdout }
 }
+
+test "a team may play twice in a week, around the days that others are away" with scenarios {
+  club = """
+    sheets: A
+    league: Spiel
+      first day: 2027-10-04
+      weeks: 1
+      games per week: 2
+      game length: 2:00
+      start: Fri 19:00
+      start: Sat 21:00 late
+      start: Sun 9:00
+      team: Rocks
+      team: Brooms
+      team: Hacks
+      away: Hacks: 2027-10-08
+      away: Rocks: 2027-10-09
+    """
+
+  stdout = """
+    Spiel: 3 teams, 1 week
+
+    Week  Date        Day       Start       Sheet  Game
+       1  2027-10-08  Friday    19:00       A      Rocks v Brooms
+       1  2027-10-09  Saturday  21:00 late  A      Brooms v Hacks
+       1  2027-10-10  Sunday    09:00       A      Rocks v Hacks
+
+    Team    Late games  Byes  Bye weeks
+    Rocks            0     0
+    Brooms           1     0
+    Hacks            1     0
+
+    """
+
+  expect run_on(club) == CommandResult { stdout }
+}

@@ -105,3 +105,38 @@ test "a league needs a game length even if its starts have theirs" with scenario
   expect result.exit_code == 2 and result.stdout == ""
   expect result.stderr.contains("line 2:")
 }
+
+test "dates that are too far apart are blamed on the later line" with scenarios {
+  club = """
+    sheets: A
+    closed: 2030-07-02
+    league: Open
+      game length: 2:00
+      first day: 2027-10-05
+      start: Tue 18:00
+      team: Rocks
+      team: Brooms
+    """
+
+  result = run_on(club)
+  expect result.exit_code == 2 and result.stdout == ""
+  expect result.stderr.contains("line 5: 2027-10-05 and 2030-07-02 are more than 1,000 days apart")
+}
+
+test "a last day before the first is blamed on `last day`, even if it's given first"
+    with scenarios {
+  club = """
+    sheets: A
+    league: Open
+      last day: 2027-10-04
+      game length: 2:00
+      first day: 2027-10-05
+      start: Tue 18:00
+      team: Rocks
+      team: Brooms
+    """
+
+  result = run_on(club)
+  expect result.exit_code == 2 and result.stdout == ""
+  expect result.stderr.contains("line 3: the last day is before the first day")
+}

@@ -86,3 +86,41 @@ test "a team that's away is blamed" with scenarios {
   expect result.exit_code == 1 and result.stdout == ""
   expect result.stderr.contains("Hacks is away")
 }
+
+test "a player whose games would overlap by a minute is blamed" with scenarios {
+  club = """
+    sheets: A, B
+    league: Open
+      game length: 2:00
+      weeks: 1
+      start: Tue 18:00 on A
+      team: Rocks: Ann Lee
+      team: Brooms
+    league: Mixed
+      game length: 2:00
+      weeks: 1
+      start: Tue 19:59 on B
+      team: Hacks: Ann Lee
+      team: Pebbles
+    """
+
+  result = run_on(club)
+  expect result.exit_code == 1 and result.stdout == ""
+  expect result.stderr.contains("at 1, Ann Lee is playing for")
+}
+
+test "a league with dates and no start is told that it has no start" with scenarios {
+  club = """
+    sheets: A
+    league: Open
+      first day: 2027-10-05
+      last day: 2027-10-26
+      game length: 2:00
+      team: Rocks
+      team: Brooms
+    """
+
+  result = run_on(club)
+  expect result.exit_code == 1 and result.stdout == ""
+  expect result.stderr.contains("Open: there's no start time with a sheet to play on.")
+}

@@ -91,3 +91,105 @@ test "a league gets no late game for one that ends before it begins" with scenar
 
   expect run_on(club) == CommandResult { stdout }
 }
+
+test "a final that has to lengthen one of two seasons spares the one with the later start"
+    with scenarios {
+  club = """
+    sheets: A
+    league: Open
+      game length: 2:00
+      start: Tue 18:00
+      team: Rocks
+      team: Brooms
+    league: Mixed
+      game length: 2:00
+      start: Fri 18:00
+      team: Hacks
+      team: Pebbles
+    league: Final
+      game length: 2:00
+      weeks: 1
+      start: Tue 18:00
+      start: Fri 18:00
+      team: Guards
+      team: Hammers
+    """
+
+  stdout = """
+    Open: 2 teams, 2 weeks
+
+    Week  Day      Start  Sheet  Game
+       2  Tuesday  18:00  A      Rocks v Brooms
+
+    Team    Late games  Byes  Bye weeks
+    Rocks            0     1  1
+    Brooms           0     1  1
+
+    Mixed: 2 teams, 1 week
+
+    Week  Day     Start  Sheet  Game
+       1  Friday  18:00  A      Hacks v Pebbles
+
+    Team     Late games  Byes  Bye weeks
+    Hacks             0     0
+    Pebbles           0     0
+
+    Final: 2 teams, 1 week
+
+    Week  Day      Start  Sheet  Game
+       1  Tuesday  18:00  A      Guards v Hammers
+
+    Team     Late games  Byes  Bye weeks
+    Guards            0     0
+    Hammers           0     0
+
+    """
+
+  expect run_on(club, "--seed 6 --effort 2") == CommandResult { stdout }
+}
+
+test "rivals end on the earliest day, even if that takes a late game" with scenarios {
+  club = """
+    sheets: A
+    league: Open
+      first day: 2027-10-04
+      game length: 2:00
+      start: Mon 18:00
+      start: Tue 21:00 late
+      start: Thu 18:00
+      team: Rocks
+      team: Brooms
+    league: Mixed
+      first day: 2027-10-04
+      game length: 2:00
+      start: Mon 18:00
+      start: Tue 21:00 late
+      start: Thu 18:00
+      team: Hacks
+      team: Pebbles
+      away: Hacks: 2027-10-04
+    """
+
+  stdout = """
+    Open: 2 teams, 1 week
+
+    Week  Date        Day     Start  Sheet  Game
+       1  2027-10-04  Monday  18:00  A      Rocks v Brooms
+
+    Team    Late games  Byes  Bye weeks
+    Rocks            0     0
+    Brooms           0     0
+
+    Mixed: 2 teams, 1 week
+
+    Week  Date        Day      Start       Sheet  Game
+       1  2027-10-05  Tuesday  21:00 late  A      Hacks v Pebbles
+
+    Team     Late games  Byes  Bye weeks
+    Hacks             1     0
+    Pebbles           1     0
+
+    """
+
+  expect run_on(club) == CommandResult { stdout }
+}
