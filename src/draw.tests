@@ -4,8 +4,8 @@ import tasks
 import ./club { Closure, Sheet }
 import ./club_file
 import ./clubs
+import ./quick
 import ./samples { date, day }
-import ./scheduler
 
 const sample = """
   sheets: A
@@ -46,7 +46,7 @@ test "a game that was edited by hand may name its teams in either order" {
 
 test "a draw is accepted, with the same counts, however its games are written" (seed: u32) {
   leagues = clubs.to_the_minute(seed)
-  built = scheduler.build(leagues, scheduler.Options { effort: 1 }) catch _ { return }
+  built = quick.build(leagues) catch _ { return }
   var rng = random.new(seed), rewritten = copy built.games
   rng.shuffle(edit rewritten)
   for edit game in rewritten {

@@ -4,7 +4,7 @@ import time { Date }
 import ./club { Dates, League, Sheet, Start, Team }
 import ./clubs
 import ./draw { Draw }
-import ./scheduler { Options, build }
+import ./quick
 
 // `minutes` has the first and last minutes that the game takes. Teams count as people too.
 pub data Booking {
@@ -178,7 +178,7 @@ fn reported_unfairness(built: Draw) -> (Int, Int) {
 }
 
 fn library_result(leagues: [League]) -> (Int, Int)? {
-  reported_unfairness(build(leagues, Options { effort: 1 }) catch _ { return none })
+  reported_unfairness(quick.build(leagues) catch _ { return none })
 }
 
 test "a tiny club gets a draw whenever it has one, and the fairest" {
@@ -277,7 +277,7 @@ test "no draw ends its seasons without a length sooner than the one that's found
   for seed in 0..200 {
     var leagues = flexible_club(seed, is_all_flexible)
     if has_lengths { leagues = clubs.with_lengths(leagues, seed) }
-    built = build(leagues, Options { effort: 1 }) catch _ {
+    built = quick.build(leagues) catch _ {
       // A season that may grow can wait for the others to end, so some league has no draw by
       // itself.
       alone = leagues.map(league => League { ..league, weeks: league.weeks else 12 })
@@ -303,7 +303,7 @@ test "seasons without a length get the fairest draw of the lengths that they com
   for seed in 0..200 {
     var leagues = flexible_club(seed, is_all_flexible)
     if has_dates { leagues = clubs.dated(leagues, seed) }
-    built = build(leagues, Options { effort: 1 }) catch _ { continue }
+    built = quick.build(leagues) catch _ { continue }
     fixed =
       List.filled_by(leagues.size, index => League { ..leagues[index], weeks: built.weeks(index) })
     var booked = List<Booking>()
@@ -332,7 +332,7 @@ test "no draw ends its dated seasons without a length in an earlier week" {
   for seed in 0..200 {
     var leagues = clubs.dated(flexible_club(seed, is_all_flexible), seed)
     if has_lengths { leagues = clubs.with_lengths(leagues, seed) }
-    built = build(leagues, Options { effort: 1 }) catch _ {
+    built = quick.build(leagues) catch _ {
       alone = leagues.map(league => if league.is_flexible() {
         League { ..league, weeks: 20 }
       } else {
@@ -366,7 +366,7 @@ test "no draw ends two dated seasons that want the same ice on an earlier day" {
     if leagues.size < 2 { continue }
     if has_lengths { leagues = clubs.with_lengths(leagues, seed) }
     leagues[1] = League { ..leagues[0], name: "Mixed", teams: leagues[1].teams }
-    built = build(leagues, Options { effort: 1 }) catch _ { continue }
+    built = quick.build(leagues) catch _ { continue }
     sooner = leagues.map(league => League { ..league, last_day: plus(last_date(built), -1) })
     expect (seed, has_a_draw(sooner)) == (seed, false)
     if leagues[0].starts.any(start => Int(start.day) >= last_date(built).weekday()) {
@@ -423,7 +423,7 @@ test "the last of some rivals could end a week sooner only if another league end
   var compared = 0
   for seed in 0..400 {
     leagues = clubs.around_a_fixed_league(seed, most_teams: 3)
-    built = build(leagues, Options { effort: 1 }) catch _ { continue }
+    built = quick.build(leagues) catch _ { continue }
     for league in flexible(built) {
       sunday = plus(last_game(built, league).monday(), -1)
       rivals = with_rivals(built, league)
@@ -452,7 +452,7 @@ test "seasons without a length that never meet get the fairest draw of their wee
   var compared = 0
   for seed in 0..600 {
     leagues = clubs.around_a_fixed_league(seed, most_teams: 2)
-    built = build(leagues, Options { effort: 1 }) catch _ { continue }
+    built = quick.build(leagues) catch _ { continue }
     if flexible(built).any(league => with_rivals(built, league).size > 1) { continue }
     var booked = List<Booking>()
     drawn = as_drawn(built)

@@ -2,6 +2,7 @@ import ./club { Sheet }
 import ./club_file
 import ./clubs
 import ./model
+import ./quick
 
 const sample = """
   sheets: West, East
@@ -153,7 +154,7 @@ test "what's printed is the draw that was checked, and the counts are those of t
   var printed = 0
   for seed in 0..60 {
     leagues = if has_dates { clubs.dated(clubs.crowded(seed), seed) } else { clubs.crowded(seed) }
-    built = scheduler.build(leagues, scheduler.Options { effort: 1 }) catch _ { continue }
+    built = quick.build(leagues) catch _ { continue }
 
     printed += 1
     tables = tables_in(describe(built))

@@ -1,27 +1,21 @@
 import ./club { Closure, Sheet }
 import ./clubs
 import ./leftovers { Block, Reason }
+import ./quick
 import ./reasons
 import ./report
 import ./samples
 
-const quick = Options { effort: 1 }
-
-fn leftovers_of(leagues: [League]) -> List<Leftover> {
-  _ = build(leagues, quick) catch :not_found(left) { return left }
-  []
-}
-
 test "a draw has every game, in order of time" {
   leagues = [samples.league("Open", 7, sheets: 2, starts: 2, weeks: 7)]
-  games = build(leagues, quick).games
+  games = quick.build(leagues).games
   expect games.size == 21 and games.map(game => game.begins(leagues)).is_sorted()
 }
 
 test "the seed decides which draw is found" {
   leagues = [samples.league("Open", 6, sheets: 3, starts: 1, weeks: 5)]
-  expect build(leagues, quick).games == build(leagues, quick).games
-  expect build(leagues, quick).games != build(leagues, Options { ..quick, seed: 2 }).games
+  expect quick.build(leagues).games == quick.build(leagues).games
+  expect quick.build(leagues).games != quick.build(leagues, seed: 2).games
 }
 
 test "with nobody to play, there are no games" {
@@ -43,7 +37,7 @@ test "a player who has more games than there are times is named" {
     samples.league("Mixed", 2, sheets: 2, starts: 1, weeks: 1),
   ]
   samples.share_player(edit leagues, "Ann", 1)
-  [left] = leftovers_of(leagues) else panic("one of the two games fits")
+  [left] = quick.leftovers_of(leagues) else panic("one of the two games fits")
   other = if left.league == "Open" { "Mixed" } else { "Open" }
   expect left == Leftover {
     league: left.league,
@@ -55,7 +49,7 @@ test "a player who has more games than there are times is named" {
 }
 
 test "leagues that need more ice than they have between them are told so" {
-  left = leftovers_of(["Open", "Mixed"].map(name => samples.league(name, 4, 3, 1, weeks: 3)))
+  left = quick.leftovers_of(["Open", "Mixed"].map(name => samples.league(name, 4, 3, 1, weeks: 3)))
   expect left.size == 3
   for game in left {
     expect game.blocks.has(Block { reason: :sheets_are_taken(["Mixed", "Open"]), slots: 3 })
@@ -66,24 +60,24 @@ test "leagues that need more ice than they have between them are told so" {
 test "two spellings of a sheet hold one game between them" {
   var open = samples.league("Open", 4, sheets: 0, starts: 1, weeks: none)
   open.starts[0].sheets = [Sheet("A"), Sheet("a")]
-  expect build([open], quick).weeks(0) == 6
-  expect build([League { ..open, weeks: 5 }], quick) fails :impossible(_)
+  expect quick.build([open]).weeks(0) == 6
+  expect quick.build([League { ..open, weeks: 5 }]) fails :impossible(_)
 
   var leagues = ["Open", "Mixed"].map(name => samples.league(name, 2, 0, 1, weeks: 1))
   leagues[0].starts[0].sheets = [Sheet("Far Wall")]
   leagues[1].starts[0].sheets = [Sheet("far  wall")]
-  expect leftovers_of(leagues).size == 1
+  expect quick.leftovers_of(leagues).size == 1
 }
 
 test "a season with no length is as short as its teams and its ice allow" {
   (teams, sheets, weeks) = each((8, 4, 7), (9, 6, 9), (8, 3, 10), (5, 1, 10))
-  expect build([samples.league("Open", teams, sheets, 1, weeks: none)], quick).weeks(0) == weeks
+  expect quick.build([samples.league("Open", teams, sheets, 1, weeks: none)]).weeks(0) == weeks
 }
 
 test "seasons grow until a shared player has a week for each game" {
   var leagues = ["Open", "Mixed"].map(name => samples.league(name, 4, 4, 1, weeks: none))
   samples.share_player(edit leagues, "Ann", 0)
-  built = build(leagues, quick)
+  built = quick.build(leagues)
   expect max(built.weeks(0), built.weeks(1)) == 6
 }
 
@@ -92,14 +86,14 @@ test "a season with no length makes way for one that has a length" {
     samples.league("Open", 6, sheets: 3, starts: 1, weeks: none),
     samples.league("Mixed", 6, sheets: 3, starts: 1, weeks: 5),
   ]
-  built = build(leagues, quick)
+  built = quick.build(leagues)
   expect (built.weeks(0), built.weeks(1)) == (10, 5)
 }
 
 test "seasons with no length that fill their ice between them don't take a week too many" {
   seed = each(1..=6)
   leagues = ["Open", "Mixed", "Night"].map(name => samples.league(name, 4, 3, 1, weeks: none))
-  built = build(leagues, Options { ..quick, seed })
+  built = quick.build(leagues, seed)
   expect [0, 1, 2].map(league => built.weeks(league)).max() == 6
 }
 
@@ -108,7 +102,7 @@ test "a season isn't lengthened for leagues that it doesn't compete with" {
   var leagues =
     ["Open", "Mixed", "Night", "Friday"].map(name => samples.league(name, 4, 3, 1, weeks: none))
   leagues[3].starts[0].day = :friday
-  expect build(leagues, Options { ..quick, seed }).weeks(3) == 3
+  expect quick.build(leagues, seed).weeks(3) == 3
 }
 
 test "when no draw is found, each reason and its count are true of the best attempt" {
@@ -119,10 +113,10 @@ test "when no draw is found, each reason and its count are true of the best atte
     var leagues = clubs.crowded(seed)
     if has_dates { leagues = clubs.dated(leagues, seed) }
     if has_lengths { leagues = clubs.with_lengths(leagues, seed) }
-    left = leftovers_of(leagues) catch :impossible(_) { continue }
+    left = quick.leftovers_of(leagues) catch :impossible(_) { continue }
 
     // A NoDraw doesn't hold the attempt, so this makes the same one again.
-    var work = shortest_seasons(leagues), rng = random.new(quick.seed)
+    var work = shortest_seasons(leagues), rng = random.new(default_seed)
     _ = place_fixed_seasons(edit work, leagues, placing_steps_per_effort, edit rng) catch _ {}
     reasons.expect_true(leagues, work.games(), left)
     seen.extend(left.flat_map(game => game.blocks.map(block => block.reason)))
@@ -149,7 +143,7 @@ test "leagues, teams, starts and players that are repeated get a draw or a reaso
     if seed % 2 == 0 { league.weeks = none }
   }
 
-  built = build(leagues, quick) catch failure {
+  built = quick.build(leagues) catch failure {
     expect failure is :impossible([_, ..]) | :not_found([_, ..])
     return
   }
@@ -162,7 +156,7 @@ test "a longer season on another night doesn't leave these a week too many" {
   var leagues = ["Open", "Mixed", "Night"].map(name => samples.league(name, 4, 3, 1, weeks: none))
   leagues.push(samples.league("Friday", 5, sheets: 1, starts: 1, weeks: none))
   leagues[3].starts[0].day = :friday
-  built = build(leagues, Options { ..quick, seed })
+  built = quick.build(leagues, seed)
   expect [0, 1, 2].map(league => built.weeks(league)).max() == 6 and built.weeks(3) == 10
 }
 
@@ -179,7 +173,7 @@ test "a player isn't due in two games because of how the name was typed" {
   var leagues = ["Open", "Mixed"].map(name => samples.league(name, 2, 2, 1, weeks: 1))
   leagues[0].teams[0].players.push(club.Player(first))
   leagues[1].teams[0].players.push(club.Player(second))
-  expect leftovers_of(leagues).size == 1
+  expect quick.leftovers_of(leagues).size == 1
 }
 
 test "a season with no length waits for a team that's away, and skips the weeks that are closed" {
@@ -187,7 +181,7 @@ test "a season with no length waits for a team that's away, and skips the weeks 
   league.first_day = samples.date("2027-10-04")
   league.closures = [Closure { dates: samples.dates("2027-12-20", "2028-01-02") }]
   league.teams[0].away = [samples.dates("2027-01-01", "2027-12-13")]
-  built = build([league], quick)
+  built = quick.build([league])
   theirs = built.games.filter(game => game.has_team(0, 0)).filter_map(game => built.date(game))
   expect theirs.map(date => "{date}") == ["2028-01-03", "2028-01-10", "2028-01-17"]
   expect built.weeks(0) == 14
@@ -195,9 +189,9 @@ test "a season with no length waits for a team that's away, and skips the weeks 
 
 test "a first day on a Monday changes nothing in the draw of fixed seasons" (seed: u32) {
   leagues = clubs.to_the_minute(seed)
-  built = build(leagues, quick) catch _ { return }
+  built = quick.build(leagues) catch _ { return }
   dated = leagues.map(league => League { ..league, first_day: samples.date("2099-12-28") })
-  expect build(dated, quick).games == built.games
+  expect quick.build(dated).games == built.games
 }
 
 test "a start that's closed isn't counted, and one at which a team is away is blamed on that alone" {
@@ -207,7 +201,7 @@ test "a start that's closed isn't counted, and one at which a team is away is bl
   leagues[0].closures = [Closure { dates: samples.day("2027-10-11") }]
   leagues[0].teams[0].away = [samples.day("2027-10-04")]
   leagues[0].teams[1].away = [samples.dates("2027-10-04", "2027-10-18")]
-  [left] = leftovers_of(leagues) else panic("only Mixed can play")
+  [left] = quick.leftovers_of(leagues) else panic("only Mixed can play")
   expect left.slots == 2
   expect left.blocks == [
     Block { reason: :team_is_away("Open 2"), slots: 2 },
@@ -220,7 +214,7 @@ test "of competing seasons, it's the one that ends last that's shortened, and no
   leagues[0].first_day = samples.date("2027-10-04")
   leagues[1].first_day = samples.date("2027-10-18")
   leagues[0].teams[0].away = [samples.day("2027-10-04")]
-  built = build(leagues, Options { ..quick, seed: each(1..=6) })
+  built = quick.build(leagues, seed: each(1..=6))
   expect built.date(built.games[11]) == samples.date("2027-11-15")
 }
 
@@ -230,7 +224,7 @@ test "a later season on the same ice doesn't leave these a week too many" {
   })
 
   leagues[3].first_day = samples.date("2028-03-06")
-  built = build(leagues, Options { ..quick, seed: each(1..=6) })
+  built = quick.build(leagues, seed: each(1..=6))
   expect [0, 1, 2].map(league => built.weeks(league)).max() == 6 and built.weeks(3) == 3
 }
 
@@ -238,16 +232,16 @@ test "competing seasons end on the earliest day, and a season by itself avoids l
   var open = samples.league("Open", 2, sheets: 2, starts: 2, weeks: none)
   open.first_day = samples.date("2027-10-04")
   open.starts[0].day = :thursday
-  options = Options { ..quick, seed: each(1..=6) }
-  expect build([open], options).games.map(game => game.start) == [0]
-  expect build([open, League { ..open, name: "Mixed" }], options).games.map(game => game.start)
+  seed = each(1..=6)
+  expect quick.build([open], seed).games.map(game => game.start) == [0]
+  expect quick.build([open, League { ..open, name: "Mixed" }], seed).games.map(game => game.start)
     == [1, 1]
 }
 
 test "two short games take the place of a long one that starts before them" {
   var league = samples.league("Open", 4, sheets: 1, starts: 3, weeks: none)
   league.starts[0].game_minutes = 6 * 60
-  built = build([League { ..league, weeks: each<Int?>(none, 3) }], quick)
+  built = quick.build([League { ..league, weeks: each<Int?>(none, 3) }])
   expect built.weeks(0) == 3 and built.games.all(game => game.start > 0)
 
   limit = capacity.WeeklyLimit { games: 1, cause: :ice }
@@ -269,5 +263,5 @@ test "it makes no difference whether a length is the league's or each start's" (
 }
 
 fn printed(leagues: [League]) -> Text {
-  report.describe(build(leagues, quick) catch failure { return report.explain(failure) })
+  report.describe(quick.build(leagues) catch failure { return report.explain(failure) })
 }

@@ -1,6 +1,7 @@
 import ./club { Closure, Day, League, SeasonWeeks, Start }
 import ./club_file
 import ./draw { Draw }
+import ./quick
 import ./samples
 import ./scheduler { Options, build }
 
@@ -44,7 +45,7 @@ test "a league that shares ice with both doesn't make Winter compete with Fall" 
   ]
   leagues[0].last_day = samples.date("2028-03-28")
   leagues[1].starts[0].is_late = true
-  built = build(leagues, Options { effort: 1, seed: each(1..=6) })
+  built = quick.build(leagues, seed: each(1..=6))
   expect built.weeks(1) == 3 and built.games.all(game => game.league != 1 or game.start == 1)
 }
 
@@ -64,7 +65,7 @@ test "a game that has to lengthen one of two seasons spares the one that ends la
     league_on("Friday", teams.1, sheets: 1, [:friday], weeks: none),
     league_on("Either", 2, sheets: 1, [:tuesday, :friday], weeks: 1),
   ]
-  built = build(leagues, Options { effort: 1, seed: each(1..=6) })
+  built = quick.build(leagues, seed: each(1..=6))
   expect (built.weeks(0), built.weeks(1)) == weeks
 }
 
@@ -83,10 +84,9 @@ test "the leagues of one night end when they would without those of another" {
 
     weeks: SeasonWeeks = rng.between(3, 6)
     third = league_on("Third", rng.between(2, 4), sheets, [:tuesday, :friday, :sunday], weeks)
-    options = Options { effort: 1, seed }
-    built = build(nights[0] + nights[1] + [third], options)
+    built = quick.build(nights[0] + nights[1] + [third], seed)
     for night in nights {
-      alone = build(night, options)
+      alone = quick.build(night, seed)
       expect (seed, last_week(built, night[0].name)) == (seed, last_week(alone, night[0].name))
     }
   }
@@ -107,7 +107,7 @@ test "rivals end on the earliest day, even if that lengthens a season that ends 
   // Either has a Monday that Early wants, and a Tuesday that the rivals want.
   leagues[3].closures = [Closure { dates: samples.dates("2027-10-05", "2027-10-18") }]
   leagues[3].last_day = samples.date("2027-10-19")
-  built = build(leagues, Options { effort: 1, seed: each(1..=6) })
+  built = quick.build(leagues, seed: each(1..=6))
   expect built.games.filter_map(game => built.date(game)).map(date => "{date}")
     == ["2027-10-04", "2027-10-11", "2027-10-19", "2027-10-20"]
 }
@@ -117,7 +117,7 @@ test "seasons that can end before another begins don't run on into it" {
     ["Open", "Mixed"].map(name => from("2027-10-05", league_on(name, 4, 3, [:tuesday], none)))
   leagues.push(from("2027-11-02", league_on("Winter", 4, 3, [:tuesday, :thursday], none)))
   leagues[2].starts[0].is_late = true
-  built = build(leagues, Options { effort: 1, seed: each(1..=6) })
+  built = quick.build(leagues, seed: each(1..=6))
   expect max(built.weeks(0), built.weeks(1)) == 4 and built.late_games(2, 0) == 0
 }
 
