@@ -1,5 +1,7 @@
 // The proofs take names' keys on trust, so these tests are all that says who is the same person.
 import random { Rng }
+import ./quick
+import ./samples
 
 // No two of these are the same in another case.
 const letters: List<Text> = ["a", "b", "i", "\u{131}k", "\u{e9}", "\u{3c2}", "\u{674e}", "7", "."]
@@ -76,4 +78,20 @@ test "of all characters, just the apostrophes match ', the hyphens -, and the bl
   for char in characters(["L", "M", "N", "P", "S", "Z", "Cc", "Cf"]) {
     expect (char, Player("O{char}Neil").key == key) == (char, alike.has(unicode.nfc("{char}")))
   }
+}
+
+test "a player isn't due in two games because of how the name was typed" {
+  (first, second) = each(
+    ("Ann McKay", "Ann Mc Kay"),
+    ("J.P. Roy", "J. P. Roy"),
+    ("Ann Lee", "Ann Lee\u{200e}"),
+    ("Pat O'Neil", "Pat O\u{2019}Neil"),
+    ("Eve Roy-Orr", "Eve Roy\u{2011}Orr"),
+    ("I\u{15f}\u{131}k", "I\u{15e}IK"),
+  )
+
+  var leagues = ["Open", "Mixed"].map(name => samples.league(name, 2, 2, 1, weeks: 1))
+  leagues[0].teams[0].players.push(Player(first))
+  leagues[1].teams[0].players.push(Player(second))
+  expect quick.leftovers_of(leagues).size == 1
 }

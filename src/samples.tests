@@ -1,21 +1,32 @@
 // Leagues for several modules' tests.
 import time { Date }
-import ./club { ClubDate, Dates, League, Player, SeasonWeeks, Sheet, Start, Team }
+import ./club { ClubDate, Dates, Day, League, Player, SeasonWeeks, Sheet, Start, Team }
 
-// Its games take two hours and start on Monday, at 18:00, 20:00 and so on. The last start is late,
-// unless it's the only one.
-pub fn league(name: Str, teams: Size, sheets: Size, starts: Size, weeks: SeasonWeeks?) -> League {
+// Its games take two hours and start on each of `days`, at 18:00, 20:00 and so on. A day's last
+// start is late, unless it's the only one. `from` is its first day.
+pub fn league(
+  name: Str,
+  teams: Size,
+  sheets: Size,
+  starts: Size = 1,
+  weeks: SeasonWeeks? = none,
+  days: [Day] = [:monday],
+  from: Str? = none,
+) -> League {
   League {
     name,
     teams: List.filled_by(teams, team => Team { name: "{name} {team + 1}" }),
-    starts: List.filled_by(starts, start => Start {
-      day: :monday,
-      minute: (18 + 2 * start) * 60,
-      sheets: List.filled_by(sheets, sheet => Sheet("Sheet {sheet + 1}")),
-      is_late: start > 0 and start == starts - 1,
+    starts: days.flat_map(day => {
+      List.filled_by(starts, start => Start {
+        day,
+        minute: (18 + 2 * start) * 60,
+        sheets: List.filled_by(sheets, sheet => Sheet("Sheet {sheet + 1}")),
+        is_late: start > 0 and start == starts - 1,
+      })
     }),
     game_minutes: 120,
     weeks,
+    first_day: from.map(date),
   }
 }
 
