@@ -1,5 +1,6 @@
-import ./club { Sheet }
+import ./club { Sheet, Start }
 import ./clubs
+import ./model
 import ./quick
 import ./report
 import ./samples
@@ -55,7 +56,7 @@ test "leagues, teams, starts and players that are repeated get a draw or a reaso
   var leagues = clubs.to_the_minute(seed)
   leagues.push(leagues[0])
   for edit league in leagues {
-    league.starts.push(club.Start { ..league.starts[0], is_late: not league.starts[0].is_late })
+    league.starts.push(Start { ..league.starts[0], is_late: not league.starts[0].is_late })
     league.teams[1].name = league.teams[0].name
     league.teams[0].players.extend(copy league.teams[0].players)
     if seed % 2 == 0 { league.weeks = none }
@@ -93,7 +94,7 @@ test "it makes no difference whether a length is the league's or each start's" (
   leagues = if each(false, true) { clubs.with_dates(seed) } else { clubs.to_the_minute(seed) }
   moved = leagues.map(league => League {
     ..league,
-    starts: league.starts.map(start => club.Start { ..start, game_minutes: league.game_minutes }),
+    starts: league.starts.map(start => Start { ..start, game_minutes: league.game_minutes }),
     game_minutes: if seed % 4 < 2 { 1 } else { 24 * 60 },
   })
 
@@ -102,4 +103,76 @@ test "it makes no difference whether a length is the league's or each start's" (
 
 fn printed(leagues: [League]) -> Text {
   report.describe(quick.build(leagues) catch failure { return report.explain(failure) })
+}
+
+// Drawn clubs, against the model that tries every draw.
+
+pub fn reported_unfairness(built: Draw) -> (Int, Int) {
+  var counts = List<List<Int>>()
+  for index, league in built.leagues {
+    counts.push(List.filled_by(league.teams.size, team => built.late_games(index, team)))
+    counts.push(List.filled_by(league.teams.size, team => built.bye_weeks(index, team).size))
+  }
+
+  model.unfairness_of(counts)
+}
+
+fn quick_unfairness(leagues: [League]) -> (Int, Int)? {
+  reported_unfairness(quick.build(leagues) catch _ { return none })
+}
+
+// Expects each seed's club to get the model's fairest draw, or no draw if the model has none.
+// Returns the model's answers.
+fn expect_fairest(drawn: [List<League>]) -> List<(Int, Int)?> {
+  List.filled_by(drawn.size, seed => {
+    best = model.fairest(drawn[seed])
+    expect (seed, quick_unfairness(drawn[seed])) == (seed, best)
+    best
+  })
+}
+
+test "a tiny club gets a draw whenever it has one, and the fairest" {
+  set_time_limit(120s)
+  is_on_the_hour = each(true, false)
+  drawn = List.filled_by(150, seed => {
+    if is_on_the_hour { clubs.on_the_hour(seed) } else { clubs.to_the_minute(seed) }
+  })
+
+  // Both outcomes have to be common, or this would show little.
+  expect 40 <= expect_fairest(drawn).count(best => best is not none) <= 110
+}
+
+test "a tiny club with dates gets a draw whenever it has one, and the fairest" {
+  set_time_limit(120s)
+  drawn = List.filled_by(300, clubs.with_dates)
+  expect 80 <= expect_fairest(drawn).count(best => best is not none) <= 220
+}
+
+test "a tiny club whose starts have lengths gets a draw whenever it has one, and the fairest" {
+  set_time_limit(120s)
+  has_dates = each(false, true)
+  drawn = List.filled_by(200, seed => {
+    leagues = clubs.with_lengths(clubs.on_one_sheet(seed), seed)
+    if has_dates { clubs.dated(leagues, seed) } else { leagues }
+  })
+
+  answers = expect_fairest(drawn)
+  var changed = 0
+  for seed, leagues in drawn {
+    without = leagues.map(league => League {
+      ..league,
+      starts: league.starts.map(start => Start { ..start, game_minutes: none }),
+    })
+
+    if quick_unfairness(without) != answers[seed] { changed += 1 }
+  }
+
+  // The lengths have to matter often, or this would show little.
+  expect 50 <= answers.count(best => best is not none) <= 150 and changed >= 15
+}
+
+test "a tiny club always gets a draw if its seasons may grow" (seed: u32, is_on_the_hour: Bool) {
+  drawn = if is_on_the_hour { clubs.on_the_hour(seed) } else { clubs.to_the_minute(seed) }
+  leagues = drawn.map(league => League { ..league, weeks: none })
+  expect (quick_unfairness(leagues) is not none) == model.has_a_booking_for_each_game(drawn)
 }

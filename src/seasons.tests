@@ -1,7 +1,10 @@
 // How long the seasons that have no set length turn out to be.
+import time { Date }
 import ./club { Closure, Day, League, SeasonWeeks }
 import ./club_file
+import ./clubs
 import ./draw { Draw }
+import ./model
 import ./quick
 import ./samples
 import ./scheduler { Options }
@@ -225,4 +228,193 @@ test "the leagues of one night end when they would without those of another" {
 
 fn last_week(built: Draw, name: Str) -> u32? {
   built.games.filter(game => built.leagues[game.league].name == name).map(game => game.week).max()
+}
+
+// Drawn clubs, against the model that tries every draw.
+
+// Half of these clubs are on the hour. The first league has no `weeks`, and the last may have none.
+fn flexible_club(seed: Int, is_all_flexible: Bool) -> List<League> {
+  var leagues = if seed % 2 == 0 { clubs.on_the_hour(seed) } else { clubs.to_the_minute(seed) }
+  leagues[0].weeks = none
+  if is_all_flexible { leagues[leagues.size - 1].weeks = none }
+  leagues
+}
+
+test "no draw ends its seasons without a length sooner than the one that's found" {
+  set_time_limit(120s)
+  (is_all_flexible, has_lengths) = (each(false, true), each(false, true))
+  var beyond_the_teams_need = 0
+  for seed in 0..200 {
+    var leagues = flexible_club(seed, is_all_flexible)
+    if has_lengths { leagues = clubs.with_lengths(leagues, seed) }
+    built = quick.build(leagues) catch _ {
+      // A season that may grow can wait for the others to end, so some league has no draw by
+      // itself.
+      alone = leagues.map(league => League { ..league, weeks: league.weeks else 12 })
+      expect (seed, alone.all(league => model.has_a_draw([league]))) == (seed, false)
+      continue
+    }
+
+    longest = max(built.weeks(0), if is_all_flexible { built.weeks(leagues.size - 1) } else { 0 })
+    if longest == 1 { continue }
+    shorter = leagues.map(league => League { ..league, weeks: league.weeks else (longest - 1) })
+    expect (seed, model.has_a_draw(shorter)) == (seed, false)
+    if longest > 3 { beyond_the_teams_need += 1 }
+  }
+
+  // Three weeks are enough for the teams, so it's the ice or a shared player that lengthens these.
+  expect beyond_the_teams_need >= 20
+}
+
+test "seasons without a length get the fairest draw of the lengths that they come to" {
+  set_time_limit(120s)
+  (is_all_flexible, has_dates) = each((false, false), (true, false), (false, true))
+  var with_late_games = 0
+  for seed in 0..200 {
+    var leagues = flexible_club(seed, is_all_flexible)
+    if has_dates { leagues = clubs.dated(leagues, seed) }
+    built = quick.build(leagues) catch _ { continue }
+    fixed =
+      List.filled_by(leagues.size, index => League { ..leagues[index], weeks: built.weeks(index) })
+    expect (seed, model.fairest(fixed)) == (seed, some(scheduler.reported_unfairness(built)))
+    if built.late_games(0, 0) > 0 { with_late_games += 1 }
+  }
+
+  expect with_late_games >= 40
+}
+
+fn last_date(built: Draw) -> Date {
+  games = built.games.filter(game => built.leagues[game.league].is_flexible())
+  dates = games.map(game => {
+    league = built.leagues[game.league]
+    model.date(league, game.week, league.starts[game.start])
+  })
+
+  dates.max() else panic("tiny clubs have games")
+}
+
+test "no draw ends its dated seasons without a length in an earlier week" {
+  set_time_limit(120s)
+  (is_all_flexible, has_lengths) = (each(false, true), each(false, true))
+  var lengthened = 0
+  for seed in 0..200 {
+    var leagues = clubs.dated(flexible_club(seed, is_all_flexible), seed)
+    if has_lengths { leagues = clubs.with_lengths(leagues, seed) }
+    built = quick.build(leagues) catch _ {
+      alone = leagues.map(league => if league.is_flexible() {
+        League { ..league, weeks: 20 }
+      } else {
+        league
+      })
+
+      expect (seed, alone.all(league => model.has_a_draw([league]))) == (seed, false)
+      continue
+    }
+
+    last_day = model.plus(last_date(built).monday(), -1)
+    sooner = leagues.map(league => if league.is_flexible() {
+      League { ..league, last_day }
+    } else {
+      league
+    })
+
+    expect (seed, model.has_a_draw(sooner)) == (seed, false)
+    if built.weeks(0) > 3 { lengthened += 1 }
+  }
+
+  expect lengthened >= 20
+}
+
+test "no draw ends two dated seasons that want the same ice on an earlier day" {
+  set_time_limit(120s)
+  has_lengths = each(false, true)
+  var with_a_night_to_spare = 0
+  for seed in 0..200 {
+    var leagues = clubs.dated(flexible_club(seed, is_all_flexible: true), seed)
+    if leagues.size < 2 { continue }
+    if has_lengths { leagues = clubs.with_lengths(leagues, seed) }
+    leagues[1] = League { ..leagues[0], name: "Mixed", teams: leagues[1].teams }
+    built = quick.build(leagues) catch _ { continue }
+    sooner = leagues.map(league => League { ..league, last_day: model.plus(last_date(built), -1) })
+    expect (seed, model.has_a_draw(sooner)) == (seed, false)
+    if leagues[0].starts.any(start => Int(start.day) >= last_date(built).weekday()) {
+      with_a_night_to_spare += 1
+    }
+  }
+
+  expect with_a_night_to_spare >= 10
+}
+
+// Returns the draw's leagues, each with a last day that ends its last week. Without dates, they get
+// the first day that `model.mondays` takes.
+fn as_drawn(built: Draw) -> List<League> {
+  List.filled_by(built.leagues.size, index => {
+    league = built.leagues[index]
+    weeks = model.mondays(league, built.weeks(index))
+    first_day = league.first_day else weeks[0]
+    last_day = league.last_day else model.plus(weeks[weeks.size - 1], 6)
+    League { ..league, weeks: none, first_day, last_day }
+  })
+}
+
+// Returns the league, and its rivals that have no length.
+fn with_rivals(built: Draw, league: Int) -> List<Int> {
+  drawn = as_drawn(built)
+  flexible(built).filter(other => other == league or model.are_rivals(drawn[league], drawn[other]))
+}
+
+fn flexible(built: Draw) -> List<Int> {
+  List
+    .filled_by(built.leagues.size, index => index)
+    .filter(index => built.leagues[index].is_flexible())
+}
+
+fn last_game(built: Draw, index: Int) -> Date {
+  (league, games) = (built.leagues[index], built.games.filter(game => game.league == index))
+  games.map(game => model.date(league, game.week, league.starts[game.start])).max()
+    else panic("tiny clubs have games")
+}
+
+test "the last of some rivals could end a week sooner only if another league ended later" {
+  set_time_limit(120s)
+  var compared = 0
+  for seed in 0..400 {
+    leagues = clubs.around_a_fixed_league(seed, most_teams: 3)
+    built = quick.build(leagues) catch _ { continue }
+    for league in flexible(built) {
+      sunday = model.plus(last_game(built, league).monday(), -1)
+      rivals = with_rivals(built, league)
+      if rivals.any(rival => model.plus(sunday, 7) < last_game(built, rival)) { continue }
+
+      // A league that ends in an earlier week isn't spared, so it may run until that Sunday too.
+      var sooner = as_drawn(built)
+      for other in flexible(built) {
+        sooner[other].last_day = if rivals.has(other) {
+          sunday
+        } else {
+          max(sunday, last_game(built, other))
+        }
+      }
+
+      expect (seed, league, model.has_a_draw(sooner)) == (seed, league, false)
+      compared += 1
+    }
+  }
+
+  expect compared >= 500
+}
+
+test "seasons without a length or a rival get the fairest draw of their weeks" {
+  set_time_limit(120s)
+  var compared = 0
+  for seed in 0..600 {
+    leagues = clubs.around_a_fixed_league(seed, most_teams: 2)
+    built = quick.build(leagues) catch _ { continue }
+    if flexible(built).any(league => with_rivals(built, league).size > 1) { continue }
+    drawn = as_drawn(built)
+    expect (seed, model.fairest(drawn)) == (seed, some(scheduler.reported_unfairness(built)))
+    compared += 1
+  }
+
+  expect compared >= 100
 }
