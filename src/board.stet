@@ -217,13 +217,6 @@ fn links_between(teams: [Team]) -> List<List<Bool>> {
   })
 }
 
-// Returns the number of slots in the playing weeks of the game's league, even those that are
-// closed.
-pub fn Board.slot_count(self, game: Int) -> Int {
-  league = @league_of(game)
-  league.weeks.size * league.starts.size
-}
-
 pub fn Board.spot_of(self, game: Int) -> Spot { @spots[game] else panic("the game is placed") }
 
 // The spot has to come from an opening whose evicted games have been lifted.

@@ -36,8 +36,12 @@ pub fn place(edit board: Board, games: [Int], patience: Int, edit rng: Rng) -> L
   var best_spots = copy board.spots, best_waiting = copy waiting, stalled = 0
   while stalled < patience {
     game = waiting.next(edit rng) else break
-    slots = if rng.below(steps_per_random_move) == 0 { 1 } else { board.slot_count(game) }
-    opening = cheapest_opening(board, game, slots, prices, edit rng)
+    opening = if rng.below(steps_per_random_move) == 0 {
+      random_opening(board, game, prices, edit rng)
+    } else {
+      cheapest_opening(board, game, prices, edit rng)
+    }
+
     for other in opening.evicted {
       board.lift(other)
       prices[other] += 1
@@ -62,38 +66,58 @@ fn fill_free_spots(edit board: Board, games: [Int], edit rng: Rng) -> List<Int> 
   var shuffled = copy games, rest = List<Int>()
   rng.shuffle(edit shuffled)
   for game in shuffled {
-    opening = cheapest_opening(board, game, board.slot_count(game), prices, edit rng)
+    opening = cheapest_opening(board, game, prices, edit rng)
     if opening.evicted.is_empty() { board.place(game, opening.spot) } else { rest.push(game) }
   }
 
   rest
 }
 
-// Compares up to this many of the slots that the calendar allows the game, beginning with a random
-// one.
-fn cheapest_opening(board: Board, game: Int, slots: Int, prices: [Int], edit rng: Rng) -> Opening {
-  (weeks, starts) = (board.league_of(game).weeks, board.league_of(game).starts)
-  slot_count = board.slot_count(game)
-  offset = rng.below(slot_count)
-  var lowest = Lowest(), best: Opening? = none, compared = 0, step = 0
-  while step < slot_count {
-    slot = (offset + step) % slot_count
-    (week, start) = (weeks[slot / starts.size], starts[slot % starts.size])
-
-    // Most weeks cost too much at any start, and a league may have dozens of starts.
-    if not lowest.could_take(board.least_price(game, week, prices)) {
-      step += starts.size - slot % starts.size
-      continue
+// Returns the first free opening that it comes to, or else the one that evicts the least.
+fn cheapest_opening(board: Board, game: Int, prices: [Int], edit rng: Rng) -> Opening {
+  var lowest = Lowest(), best: Opening? = none
+  for (week, starts) in Tour(board, game, edit rng) {
+    least_price = board.least_price(game, week, prices)
+    for start in starts {
+      // Most weeks cost too much at any start, and a league may have dozens of starts.
+      if not lowest.could_take(least_price) { break }
+      if not board.can_play(game, week, start) { continue }
+      opening = board.opening(game, week, start, prices, edit rng)
+      if opening.evicted.is_empty() { return opening }
+      if lowest.offer(opening.price, edit rng) { best = opening }
     }
-
-    step += 1
-    if not board.can_play(game, week, start) { continue }
-    opening = board.opening(game, week, start, prices, edit rng)
-    if opening.evicted.is_empty() { return opening }
-    if lowest.offer(opening.price, edit rng) { best = opening }
-    compared += 1
-    if compared == slots { break }
   }
 
   best else panic("a game that's searched has a slot")
+}
+
+// Returns the first opening that the calendar allows from a random slot on, whatever it costs.
+fn random_opening(board: Board, game: Int, prices: [Int], edit rng: Rng) -> Opening {
+  for (week, starts) in Tour(board, game, edit rng) {
+    start = starts.first_where(each => board.can_play(game, week, each)) else continue
+    return board.opening(game, week, start, prices, edit rng)
+  }
+
+  panic("a game that's searched has a slot")
+}
+
+// Goes once around the slots of a game's season, a week at a time, beginning with a random one. So
+// it ends in the week where it began, with the starts that it passed over.
+type Tour { weeks: [Int], starts: [Int], first_week: Int, first_start: Int, weeks_done: Int = 0 }
+
+fn Tour.new(board: Board, game: Int, edit rng: Rng) -> Tour {
+  (weeks, starts) = (board.league_of(game).weeks[..], board.league_of(game).starts[..])
+  slot = rng.below(weeks.size * starts.size)
+  Tour { weeks, starts, first_week: slot / starts.size, first_start: slot % starts.size }
+}
+
+Tour is Iterator {
+  fn next(edit self) -> (Int, [Int])? {
+    if @weeks_done > @weeks.size { return none }
+    week = @weeks[(@first_week + @weeks_done) % @weeks.size]
+    from = if @weeks_done == 0 { @first_start } else { 0 }
+    until = if @weeks_done == @weeks.size { @first_start } else { @starts.size }
+    @weeks_done += 1
+    (week, @starts[from..until])
+  }
 }

@@ -28,3 +28,21 @@ test "when the ice runs out, all of it has been used" {
   leagues = ["Open", "Mixed"].map(name => samples.league(name, 4, sheets: 3, starts: 1, weeks: 3))
   expect leftover_count(leagues) == 3
 }
+
+test "a tour visits each slot once, in order, and may begin at any" {
+  work = Board([samples.league("Open", 2, sheets: 1, starts: 3)], [2])
+  slots: List<(Int, Int)> = [(0, 0), (0, 1), (0, 2), (1, 0), (1, 1), (1, 2)]
+  var rng = random.new(1), beginnings = Set<Int>()
+  for _ in 0..100 {
+    var visited = List<(Int, Int)>()
+    for (week, starts) in Tour(work, 0, edit rng) {
+      visited.append(starts.map(start => (week, start)))
+    }
+
+    first = slots.find(visited[0]) else panic("it's one of the season's slots")
+    expect visited == slots[first..] + slots[..first]
+    _ = beginnings.add(first)
+  }
+
+  expect beginnings.size == slots.size
+}
