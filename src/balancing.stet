@@ -13,14 +13,14 @@ const pinned = 1 << 32
 
 // Stops once `patience` tries in a row have gained nothing.
 pub fn balance(edit board: Board, patience: Int, edit rng: Rng) {
-  if board.pairings.is_empty() { return }
+  if board.club.pairings.is_empty() { return }
 
   for goal in Goal.all { improve(edit board, goal, patience, edit rng) }
 }
 
 fn improve(edit board: Board, goal: Goal, patience: Int, edit rng: Rng) {
   var score = Score(board)
-  var prices = List.filled(board.pairings.size, 1), moves = List<Move>(), stalled = 0
+  var prices = List.filled(board.club.pairings.size, 1), moves = List<Move>(), stalled = 0
   while stalled < patience {
     stalled += 1
     moves.clear()
@@ -45,11 +45,11 @@ fn improve(edit board: Board, goal: Goal, patience: Int, edit rng: Rng) {
 // Sends a random game to a random slot. The games that it displaces move within the week that it
 // left and the week that it went to, and each moves only once. Returns false if one has no spot.
 fn try_moves(edit board: Board, edit moves: List<Move>, edit prices: [Int], edit rng: Rng) -> Bool {
-  game = rng.below(board.pairings.size)
+  game = rng.below(board.club.pairings.size)
   from = board.spot_of(game)
-  league = board.league_of(game)
-  week = if rng.chance(0.5) { from.week } else { league.weeks[rng.below(league.weeks.size)] }
-  start = rng.choice(league.starts) else panic("a placed game has a start")
+  season = board.season_of(game)
+  week = if rng.chance(0.5) { from.week } else { season.weeks[rng.below(season.weeks.size)] }
+  start = rng.choice(board.club.league_of(game).starts) else panic("a placed game has a start")
   if not board.can_play(game, week, start) { return false }
 
   var weeks: List<Int> = if week == from.week { [week] } else { [from.week, week] }
@@ -82,14 +82,14 @@ fn gentlest_opening(
   prices: [Int],
   edit rng: Rng,
 ) -> Opening? {
-  league = board.league_of(move.game)
-  was_late = board.starts[move.from.start].is_late
+  league = board.club.league_of(move.game)
+  was_late = board.club.starts[move.from.start].is_late
   var lowest = Lowest(), best: Opening? = none
   for week in weeks {
     for start in league.starts {
       if not board.can_play(move.game, week, start) { continue }
       opening = board.opening(move.game, week, start, prices, edit rng)
-      price = 2 * opening.price + Int(board.starts[start].is_late != was_late)
+      price = 2 * opening.price + Int(board.club.starts[start].is_late != was_late)
       if opening.price < pinned and lowest.offer(price, edit rng) { best = opening }
     }
   }

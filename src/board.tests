@@ -56,7 +56,7 @@ test "placed games are given in their own league's terms" {
   var board = sample_board()
   board.place(3, Spot { week: 1, start: 3, sheet: 0 })
   expect board.games()
-    == [Game { league: 1, first: 0, second: 1, week: 1, start: 1, sheet: Sheet("A") }]
+    == [Game { league: 1, first: 0, second: 1, week: 1, start: 1, sheet: club.Sheet("A") }]
 }
 
 test "a season that's cut short loses only the games in its last weeks" {
@@ -73,12 +73,12 @@ test "no opening in a week costs less than its least price" (seed: u32) {
   var rng = random.new(seed)
   leagues = clubs.with_lengths(clubs.crowded(seed), seed)
   var board = Board(leagues, [3, 3, 3])
-  _ = placing.place(edit board, board.all_games(), 100, edit rng)
-  prices = board.pairings.map(_ => rng.between(1, 9))
-  game = rng.below(board.pairings.size)
+  _ = placing.place(edit board, board.club.all_games(), 100, edit rng)
+  prices = board.club.pairings.map(_ => rng.between(1, 9))
+  game = rng.below(board.club.pairings.size)
   if board.spots[game] is not none { board.lift(game) }
-  for week in board.league_of(game).weeks {
-    for start in board.league_of(game).starts {
+  for week in board.season_of(game).weeks {
+    for start in board.club.league_of(game).starts {
       opening = board.opening(game, week, start, prices, edit rng)
       expect board.least_price(game, week, prices) <= opening.price
     }

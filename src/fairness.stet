@@ -16,8 +16,8 @@ pub type Score {
 pub type Goal = low_counts | even_counts | short_layoffs
 
 pub fn Score.new(board: Board) -> Score {
-  var score = Score { loads: List.filled(board.teams.size, Load {}) }
-  for team in 0..board.teams.size { score.recount_team(board, team) }
+  var score = Score { loads: List.filled(board.club.teams.size, Load {}) }
+  for team in 0..board.club.teams.size { score.recount_team(board, team) }
   score
 }
 
@@ -32,8 +32,8 @@ pub fn Score.unfairness(self, goal: Goal) -> (Int, Int, Int) {
 
 // Call this for each game that has moved.
 pub fn Score.recount(edit self, board: Board, game: Int) {
-  @recount_team(board, board.pairings[game].first)
-  @recount_team(board, board.pairings[game].second)
+  @recount_team(board, board.club.pairings[game].first)
+  @recount_team(board, board.club.pairings[game].second)
 }
 
 fn Score.recount_team(edit self, board: Board, team: Int) {
@@ -44,7 +44,7 @@ fn Score.recount_team(edit self, board: Board, team: Int) {
   if after.byes == before.byes and after.late == before.late { return }
 
   @squares += after.squares() - before.squares()
-  for other in board.leagues[board.teams[team].league].teams {
+  for other in board.club.leagues[board.club.teams[team].league].teams {
     if other != team {
       @gaps += after.gap_to(@loads[other]) - before.gap_to(@loads[other])
     }
@@ -64,15 +64,15 @@ fn Load.add_layoff(edit self, byes: Int) {
 }
 
 fn load_of(board: Board, team: Int) -> Load {
-  league = board.leagues[board.teams[team].league]
+  season = board.seasons[board.club.teams[team].league]
   var load = Load {}, counted_weeks = 0
   for week, games in board.team_games[team] {
     if games.is_empty() { continue }
-    load.late += games.count(game => board.starts[board.spot_of(game).start].is_late)
-    load.add_layoff(league.weeks_before[week] - counted_weeks)
-    counted_weeks = league.weeks_before[week] + 1
+    load.late += games.count(game => board.club.starts[board.spot_of(game).start].is_late)
+    load.add_layoff(season.weeks_before[week] - counted_weeks)
+    counted_weeks = season.weeks_before[week] + 1
   }
 
-  load.add_layoff(league.weeks.size - counted_weeks)
+  load.add_layoff(season.weeks.size - counted_weeks)
   load
 }

@@ -10,7 +10,7 @@ test "the score is the model's, however the games have moved" (seed: u32) {
   var league = League { ..clubs.random_league("Open", 6, edit rng), weeks: 16, games_per_week: 2 }
   for edit team in league.teams { team.players.clear() }
   var board = Board([league], [16])
-  expect placing.place(edit board, board.all_games(), 1000, edit rng).is_empty()
+  expect placing.place(edit board, board.club.all_games(), 1000, edit rng).is_empty()
 
   var score = Score(board)
   for _ in 0..10 {
@@ -23,7 +23,7 @@ test "the score is the model's, however the games have moved" (seed: u32) {
     expect score.unfairness(:even_counts) == (gaps, squares, 0)
     expect score == Score(board)
 
-    game = rng.below(board.pairings.size)
+    game = rng.below(board.club.pairings.size)
     board.lift(game)
     expect placing.place(edit board, [game], 1000, edit rng).is_empty()
     score.recount(board, game)

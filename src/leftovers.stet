@@ -1,6 +1,5 @@
 // Explains why a game that the search couldn't place has nowhere to go.
 import ./board { Board }
-import ./club { League, Team }
 
 // `slots` is the number of start times in the league's whole season, without those that are closed.
 pub data Leftover { league: Text, first: Text, second: Text, slots: Int, blocks: List<Block> }
@@ -16,56 +15,56 @@ pub type Reason =
   | team_is_playing(team: Text)  // It has room in that week, but is on the ice then.
   | team_is_away(team: Text)
 
-pub fn explain(leagues: [League], board: Board, game: Int) -> Leftover {
-  pairing = board.pairings[game]
-  league = board.leagues[pairing.league]
+pub fn explain(board: Board, game: Int) -> Leftover {
+  pairing = board.club.pairings[game]
   var counts = Map<Reason, Int>(), open_slots = 0
-  for week in league.weeks {
-    for start in league.starts {
+  for week in board.season_of(game).weeks {
+    for start in board.club.league_of(game).starts {
       if not board.is_open(week, start) { continue }
       open_slots += 1
-      for reason in reasons_at(leagues, board, game, week, start) { counts.increment(reason) }
+      for reason in reasons_at(board, game, week, start) { counts.increment(reason) }
     }
   }
 
   blocks = counts.map((reason, slots) => Block { reason, slots })
   Leftover {
-    league: leagues[pairing.league].name,
-    first: team_at(leagues, board, pairing.first).name,
-    second: team_at(leagues, board, pairing.second).name,
+    league: board.club.given[pairing.league].name,
+    first: board.club.given_team(pairing.first).name,
+    second: board.club.given_team(pairing.second).name,
     slots: open_slots,
     blocks: blocks.sorted_by(block => -block.slots),
   }
 }
 
-fn reasons_at(leagues: [League], board: Board, game: Int, week: Int, start: Int) -> Set<Reason> {
-  (pairing, slot) = (board.pairings[game], board.slots[start][week])
+fn reasons_at(board: Board, game: Int, week: Int, start: Int) -> Set<Reason> {
+  (pairing, slot) = (board.club.pairings[game], board.slots[start][week])
   away = slot.away.filter(team => team == pairing.first or team == pairing.second)
   if not away.is_empty() {
-    return Set.of(away.map(team => Reason.team_is_away(team_at(leagues, board, team).name)))
+    return Set.of(away.map(team => Reason.team_is_away(board.club.given_team(team).name)))
   }
 
   var others = List<Int>()
   board.each_overlapping(week, start, other => others.push(other))
-  on_ice = others.flat_map(other => [board.pairings[other].first, board.pairings[other].second])
+  on_ice =
+    others.flat_map(other => [board.club.pairings[other].first, board.club.pairings[other].second])
 
   var reasons = Set<Reason>()
   for team in [pairing.first, pairing.second] {
-    name = team_at(leagues, board, team).name
-    if board.team_games[team][week].size >= board.leagues[pairing.league].games_per_week {
+    name = board.club.given_team(team).name
+    if board.team_games[team][week].size >= board.club.leagues[pairing.league].games_per_week {
       _ = reasons.add(:team_is_busy(name))
     } else if on_ice.has(team) {
       _ = reasons.add(:team_is_playing(name))
     }
 
     for playing in on_ice {
-      if playing != team { reasons.extend(busy_players(leagues, board, team, playing)) }
+      if playing != team { reasons.extend(busy_players(board, team, playing)) }
     }
   }
 
   holders = others.filter(other => slot.sheets.has(board.spot_of(other).sheet))
   if slot.sheets.all(sheet => holders.any(other => board.spot_of(other).sheet == sheet)) {
-    names = Set.of(holders.map(other => leagues[board.pairings[other].league].name))
+    names = Set.of(holders.map(other => board.club.given[board.club.pairings[other].league].name))
     _ = reasons.add(:sheets_are_taken(names.keys().sorted()))
   }
 
@@ -73,13 +72,9 @@ fn reasons_at(leagues: [League], board: Board, game: Int, week: Int, start: Int)
 }
 
 // Returns a reason for each player whom `team` is missing while `playing` is on the ice.
-fn busy_players(leagues: [League], board: Board, team: Int, playing: Int) -> List<Reason> {
-  other = team_at(leagues, board, playing)
-  league = leagues[board.teams[playing].league]
-  shared = team_at(leagues, board, team).players.filter(player => other.has_player(player.key))
+fn busy_players(board: Board, team: Int, playing: Int) -> List<Reason> {
+  other = board.club.given_team(playing)
+  league = board.club.given[board.club.teams[playing].league]
+  shared = board.club.given_team(team).players.filter(player => other.has_player(player.key))
   shared.map(player => Reason.player_is_busy(player.name, other.name, league.name))
-}
-
-fn team_at(leagues: [League], board: Board, team: Int) -> read Team {
-  leagues[board.teams[team].league].teams[board.teams[team].index]
 }

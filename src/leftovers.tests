@@ -63,7 +63,7 @@ test "a team whose next game is just after Sunday midnight isn't said to be play
   // Rocks play Brooms on the second Monday, which blocks the first Sunday for Rocks v Hacks.
   var board = Board(leagues, [2])
   board.place(0, Spot { week: 1, start: 0, sheet: 0 })
-  expect explain(leagues, board, 1).blocks == [
+  expect explain(board, 1).blocks == [
     Block { reason: :team_is_busy("Rocks"), slots: 2 },
     Block { reason: :team_is_playing("Rocks"), slots: 1 },
   ]

@@ -13,7 +13,7 @@ const steps_per_random_move = 1000
 type Waiting { fixed: List<Int> = [], flexible: List<Int> = [] }
 
 fn Waiting.add(edit self, board: Board, game: Int) {
-  if board.league_of(game).can_grow { @flexible.push(game) } else { @fixed.push(game) }
+  if board.club.league_of(game).is_flexible { @flexible.push(game) } else { @fixed.push(game) }
 }
 
 fn Waiting.next(edit self, edit rng: Rng) -> Int? {
@@ -32,7 +32,7 @@ pub fn place(edit board: Board, games: [Int], patience: Int, edit rng: Rng) -> L
   var waiting = Waiting {}
   for game in fill_free_spots(edit board, playable, edit rng) { waiting.add(board, game) }
 
-  var prices = List.filled(board.pairings.size, 1)
+  var prices = List.filled(board.club.pairings.size, 1)
   var best_spots = copy board.spots, best_waiting = copy waiting, stalled = 0
   while stalled < patience {
     game = waiting.next(edit rng) else break
@@ -62,7 +62,7 @@ pub fn place(edit board: Board, games: [Int], patience: Int, edit rng: Rng) -> L
 
 // Places each game that needn't evict another, and returns the rest.
 fn fill_free_spots(edit board: Board, games: [Int], edit rng: Rng) -> List<Int> {
-  prices = List.filled(board.pairings.size, 1)
+  prices = List.filled(board.club.pairings.size, 1)
   var shuffled = copy games, rest = List<Int>()
   rng.shuffle(edit shuffled)
   for game in shuffled {
@@ -106,7 +106,7 @@ fn random_opening(board: Board, game: Int, prices: [Int], edit rng: Rng) -> Open
 type Tour { weeks: [Int], starts: [Int], first_week: Int, first_start: Int, weeks_done: Int = 0 }
 
 fn Tour.new(board: Board, game: Int, edit rng: Rng) -> Tour {
-  (weeks, starts) = (board.league_of(game).weeks[..], board.league_of(game).starts[..])
+  (weeks, starts) = (board.season_of(game).weeks[..], board.club.league_of(game).starts[..])
   slot = rng.below(weeks.size * starts.size)
   Tour { weeks, starts, first_week: slot / starts.size, first_start: slot % starts.size }
 }

@@ -5,9 +5,9 @@ import ./validity
 fn leftover_count(leagues: [League]) -> Int {
   var work = Board(leagues, leagues.map(league => league.weeks else panic("samples give weeks")))
   var rng = random.new(1)
-  left = place(edit work, work.all_games(), 5000, edit rng)
+  left = place(edit work, work.club.all_games(), 5000, edit rng)
   expect validity.passes_check(leagues, work.games()) == left.is_empty()
-  expect work.games().size + left.size == work.pairings.size
+  expect work.games().size + left.size == work.club.pairings.size
   left.size
 }
 

@@ -59,14 +59,14 @@ pub fn build(leagues: [League], options: Options = Options {}) -> Draw fails NoD
   shortest = shortest_seasons(leagues)
   var work = copy shortest, rng = random.new(options.seed)
   patience = options.effort * placing_steps_per_effort
-  place_fixed_seasons(edit work, leagues, patience, edit rng)
+  place_fixed_seasons(edit work, patience, edit rng)
   place_flexible_seasons(edit work, leagues, patience, edit rng)
   seasons.shorten(edit work, shortest, options.effort * shortening_steps_per_effort, edit rng)
   balancing.balance(edit work, options.effort * balancing_tries_per_effort, edit rng)
 
   games = work.games()
   minutes = validity.beginnings(leagues, games) else panic("the search keeps to playing weeks")
-  in_order = work.all_games().sorted_by(game => minutes[game]).map(game => games[game])
+  in_order = work.club.all_games().sorted_by(game => minutes[game]).map(game => games[game])
   Draw.of(leagues, in_order) else panic("the search placed games that break a rule")
 }
 
@@ -83,17 +83,17 @@ fn first_length(league: League) -> Int {
     else panic("no ice is an obstacle")
 }
 
-fn place_fixed_seasons(edit work: Board, leagues: [League], patience: Int, edit rng: Rng) {
-  games = work.all_games().filter(game => not work.league_of(game).can_grow)
+fn place_fixed_seasons(edit work: Board, patience: Int, edit rng: Rng) {
+  games = work.club.all_games().filter(game => not work.club.league_of(game).is_flexible)
   left = placing.place(edit work, games, patience, edit rng)
   if not left.is_empty() {
-    fail NoDraw.not_found(left.map(game => leftovers.explain(leagues, work, game)))
+    fail NoDraw.not_found(left.map(game => leftovers.explain(work, game)))
   }
 }
 
 // This always ends, because a league that keeps growing comes to weeks that are empty.
 fn place_flexible_seasons(edit work: Board, leagues: [League], patience: Int, edit rng: Rng) {
-  var left = work.all_games().filter(game => work.league_of(game).can_grow)
+  var left = work.club.all_games().filter(game => work.club.league_of(game).is_flexible)
   var idle_rounds = 0
   loop {
     // A league may wait a whole season for its ice, and each round is slower than the last. So the
@@ -103,10 +103,10 @@ fn place_flexible_seasons(edit work: Board, leagues: [League], patience: Int, ed
     if left.is_empty() { return }
     idle_rounds = if left.size < waiting { 0 } else { idle_rounds + 1 }
     for index, league in leagues {
-      count = left.count(game => work.pairings[game].league == index)
+      count = left.count(game => work.club.pairings[game].league == index)
       if count > 0 {
         added = max(1, count / capacity.weekly_limit(league).games)
-        work.set_weeks(index, work.leagues[index].weeks.size + added)
+        work.set_weeks(index, work.seasons[index].weeks.size + added)
       }
     }
   }

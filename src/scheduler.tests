@@ -9,7 +9,7 @@ import ./samples
 // hold them, so this makes the same attempt again.
 pub fn best_quick_attempt(leagues: [League]) -> List<Game> {
   var work = shortest_seasons(leagues), rng = random.new(default_seed)
-  _ = place_fixed_seasons(edit work, leagues, placing_steps_per_effort, edit rng) catch _ {}
+  _ = place_fixed_seasons(edit work, placing_steps_per_effort, edit rng) catch _ {}
   work.games()
 }
 

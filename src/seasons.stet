@@ -10,10 +10,10 @@ import ./placing
 // time.
 pub fn wait_for_every_team(edit board: Board) {
   for league in flexible_leagues(board) {
-    entry = copy board.leagues[league]
+    entry = copy board.club.leagues[league]
     var unplayed = entry.teams.map(_ => entry.teams.size - 1), week = 0
     while unplayed.any(games => games > 0) {
-      if board.leagues[league].end == week * 7 { board.set_end(league, (week + 1) * 7) }
+      if board.seasons[league].end == week * 7 { board.set_end(league, (week + 1) * 7) }
       for index, team in entry.teams {
         starts = entry.starts.count(start => {
           board.is_open(week, start) and not board.slots[start][week].away.has(team)
@@ -33,7 +33,7 @@ pub fn shorten(edit board: Board, shortest: Board, patience: Int, edit rng: Rng)
   flexible = flexible_leagues(board)
   if flexible.is_empty() { return }
   cut_weeks(edit board, flexible, shortest, patience, edit rng)
-  if not board.has_dates() { return }
+  if not board.club.has_dates() { return }
 
   // Only now is it known which seasons meet.
   groups = competing_groups(board).filter(group => group.size > 1)
@@ -43,7 +43,9 @@ pub fn shorten(edit board: Board, shortest: Board, patience: Int, edit rng: Rng)
 }
 
 fn flexible_leagues(board: Board) -> List<Int> {
-  List.filled_by(board.leagues.size, league => league).filter(each => board.leagues[each].can_grow)
+  List
+    .filled_by(board.club.leagues.size, league => league)
+    .filter(each => board.club.leagues[each].is_flexible)
 }
 
 // Groups the flexible leagues that can get in each other's way, even if only through a third such
@@ -73,7 +75,7 @@ fn cut_weeks(edit board: Board, flexible: [Int], shortest: Board, patience: Int,
     // The group that would end last goes first. Within one, a league that's sure to be stuck goes
     // first, and then the shortest, so that none is stretched just to take a rival's last week.
     turns = groups
-      .map(group => group.filter(league => board.leagues[league].end == end + 7))
+      .map(group => group.filter(league => board.seasons[league].end == end + 7))
       .sorted_by(group => -last_start(board, group, end))
       .flat_map(group => group.sorted_by(league => (fewest[league] <= end, grown[league])))
     for league in turns {
@@ -101,7 +103,7 @@ fn cut_days(edit board: Board, group: [Int], patience: Int, edit rng: Rng) {
 
   // The earlier seasons now give back the weeks that they don't need.
   for league in earlier.sorted_by(each => -last_start(board, [each], before[each])) {
-    for week in reverse before[league] / 7..board.leagues[league].end.ceil_div(7) {
+    for week in reverse before[league] / 7..board.seasons[league].end.ceil_div(7) {
       if not try_end(edit board, [league], week * 7, patience, edit rng) { break }
     }
   }
@@ -111,7 +113,7 @@ fn cut_days(edit board: Board, group: [Int], patience: Int, edit rng: Rng) {
 fn try_end(edit board: Board, leagues: [Int], end: Int, patience: Int, edit rng: Rng) -> Bool {
   (old_ends, old_spots) = (ends(board), copy board.spots)
   for league in leagues { board.set_end(league, end) }
-  lifted = board.all_games().filter(game => board.spots[game] is none)
+  lifted = board.club.all_games().filter(game => board.spots[game] is none)
   if placing.place(edit board, lifted, patience, edit rng).is_empty() { return true }
 
   for league in leagues { board.set_end(league, old_ends[league]) }
@@ -119,18 +121,18 @@ fn try_end(edit board: Board, leagues: [Int], end: Int, patience: Int, edit rng:
   false
 }
 
-fn ends(board: Board) -> List<Int> { board.leagues.map(league => league.end) }
+fn ends(board: Board) -> List<Int> { board.seasons.map(season => season.end) }
 
 fn last_end(board: Board, leagues: [Int]) -> Int {
-  leagues.map(league => board.leagues[league].end).max() else panic("there's a league")
+  leagues.map(league => board.seasons[league].end).max() else panic("there's a league")
 }
 
 // Returns the minute of the last start with open ice that these leagues have before that day.
 fn last_start(board: Board, leagues: [Int], end: Int) -> Int {
-  starts = leagues.flat_map(league => board.leagues[league].starts)
+  starts = leagues.flat_map(league => board.club.leagues[league].starts)
   for week in reverse 0..end / 7 {
     open = starts.filter(start => board.is_open(week, start))
-    if open.map(start => board.starts[start].begins).max() is some(begins) {
+    if open.map(start => board.club.starts[start].begins).max() is some(begins) {
       return week * minutes_per_week + begins
     }
   }
