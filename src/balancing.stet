@@ -1,9 +1,10 @@
 // Evens out the byes and late games of a full board. Each try moves one game, and then finds spots
 // for the games that it displaced. It's kept if they all found one and the draw is no less fair.
 import random { Rng }
-import ./board { Board, Opening, Spot }
+import ./board { Board, Spot }
 import ./fairness { Goal, Score }
 import ./lowest { Lowest }
+import ./openings { Opening }
 
 // A game that a try has lifted, and where it was.
 data Move { game: Int, from: Spot }
@@ -56,7 +57,7 @@ fn try_moves(edit board: Board, edit moves: List<Move>, edit prices: [Int], edit
   moves.push(Move { game, from })
   board.lift(game)
 
-  var opening = board.opening(game, week, start, prices, edit rng), done = 0
+  var opening = openings.at(board, game, week, start, prices, edit rng), done = 0
   loop {
     for other in opening.evicted {
       moves.push(Move { game: other, from: board.spot_of(other) })
@@ -88,7 +89,7 @@ fn gentlest_opening(
   for week in weeks {
     for start in league.starts {
       if not board.can_play(move.game, week, start) { continue }
-      opening = board.opening(move.game, week, start, prices, edit rng)
+      opening = openings.at(board, move.game, week, start, prices, edit rng)
       price = 2 * opening.price + Int(board.club.starts[start].is_late != was_late)
       if opening.price < pinned and lowest.offer(price, edit rng) { best = opening }
     }

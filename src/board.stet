@@ -2,17 +2,12 @@
 // clash.
 // Weeks and days are the calendar's, counted from the Monday of the earliest first day, so a
 // league's own playing weeks only matter for its byes and for the games that come off the board.
-import random { Rng }
 import ./calendar
 import ./club { League, minutes_per_week }
-import ./lowest
 import ./numbered { NumberedClub }
 import ./validity { Game }
 
 pub data Spot { week: Int, start: Int, sheet: Int }
-
-// A spot for a game, the games that would have to leave for it, and the sum of their prices.
-pub data Opening { spot: Spot, evicted: List<Int>, price: Int }
 
 // A start in one week: the sheets that are open to its league, the teams that are away, and its
 // games.
@@ -172,87 +167,6 @@ pub fn Board.each_overlapping(self, week: Int, start: Int, visit: fn(Int)) {
     slot = @slots[overlap.start].get(week + overlap.weeks_later) else continue
     for game in slot.games { visit(game) }
   }
-}
-
-// Returns the cheapest way to fit a lifted game in at this week and start, where `prices` has the
-// price of evicting each game, which is at least 1. Ties are broken at random. The calendar has to
-// allow the game then.
-pub fn Board.opening(
-  self,
-  game: Int,
-  week: Int,
-  start: Int,
-  prices: [Int],
-  edit rng: Rng,
-) -> Opening {
-  pairing = @club.pairings[game]
-  var evicted = List<Int>()
-  @each_overlapping(week, start, other => {
-    if @club.are_linked(pairing, @club.pairings[other]) { evicted.push(other) }
-  })
-
-  for team in [pairing.first, pairing.second] {
-    games = @team_games[team][week]
-    if games.count(other => not evicted.has(other)) < @club.leagues[pairing.league].games_per_week {
-      continue
-    }
-
-    // There's usually no choice, and then it's much quicker not to make a list.
-    if games.size == 1 {
-      evicted.push(games[0])
-    } else {
-      staying = games.filter(other => not evicted.has(other))
-      evicted.push(lowest.pick(staying, other => prices[other], edit rng))
-    }
-  }
-
-  var sheet_prices = List.filled(@club.sheets.size, 0)
-  @each_overlapping(week, start, other => {
-    if not evicted.has(other) { sheet_prices[@spot_of(other).sheet] += prices[other] }
-  })
-
-  sheet = lowest.pick(@slots[start][week].sheets, each => sheet_prices[each], edit rng)
-  if sheet_prices[sheet] > 0 {
-    @each_overlapping(week, start, other => {
-      if @spot_of(other).sheet == sheet { evicted.push_unique(other) }
-    })
-  }
-
-  Opening { spot: Spot { week, start, sheet }, price: evicted.sum(other => prices[other]), evicted }
-}
-
-// No opening for a lifted game in that week costs less than this, since a team that has all its
-// games for the week has to lose one.
-pub fn Board.least_price(self, game: Int, week: Int, prices: [Int]) -> Int {
-  [@club.pairings[game].first, @club.pairings[game].second].sum(team => {
-    games = @team_games[team][week]
-    if games.size < @club.league_of(game).games_per_week { return 0 }
-    prices[games.min_by(other => prices[other]) else panic("a week allows a game")]
-  })
-}
-
-// Says whether the leagues have start times that overlap, with a sheet or a player in common. With
-// dates, that has to happen within their seasons.
-pub fn Board.leagues_compete(self, a: Int, b: Int) -> Bool {
-  share_player = @club.leagues_share_player(a, b)
-  @club.leagues[a].starts.any(start => {
-    @club.starts[start].overlaps.any(overlap => {
-      if not @club.leagues[b].starts.has(overlap.start) { return false }
-      if not @club.has_dates() {
-        return compete(@club.starts[start].sheets, @club.starts[overlap.start].sheets, share_player)
-      }
-
-      @seasons[a].weeks.any(week => {
-        @slots[start].get(week) is some(ours)
-          and @slots[overlap.start].get(week + overlap.weeks_later) is some(theirs)
-          and compete(ours.sheets, theirs.sheets, share_player)
-      })
-    })
-  })
-}
-
-fn compete(sheets: [Int], other_sheets: [Int], share_player: Bool) -> Bool {
-  sheets.any(sheet => other_sheets.any(other => share_player or other == sheet))
 }
 
 // Returns the games that have been placed.

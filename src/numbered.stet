@@ -102,6 +102,10 @@ fn links_between(teams: [Team]) -> List<List<Bool>> {
 
 pub fn NumberedClub.all_games(self) -> List<Int> { List.filled_by(@pairings.size, game => game) }
 
+pub fn NumberedClub.flexible_leagues(self) -> List<Int> {
+  List.filled_by(@leagues.size, league => league).filter(league => @leagues[league].is_flexible)
+}
+
 pub fn NumberedClub.league_of(self, game: Int) -> read LeagueEntry {
   @leagues[@pairings[game].league]
 }

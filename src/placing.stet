@@ -2,8 +2,9 @@
 // games that it evicts wait their turn. A game's price rises each time that it's evicted, which
 // steers the search away from going in circles.
 import random { Rng }
-import ./board { Board, Opening }
+import ./board { Board }
 import ./lowest { Lowest }
+import ./openings { Opening }
 
 // Now and then a game takes a spot at random, in case its cheap ones all lead back to where it was.
 // Doing so more often undoes the progress of a large league.
@@ -77,12 +78,12 @@ fn fill_free_spots(edit board: Board, games: [Int], edit rng: Rng) -> List<Int> 
 fn cheapest_opening(board: Board, game: Int, prices: [Int], edit rng: Rng) -> Opening {
   var lowest = Lowest(), best: Opening? = none
   for (week, starts) in Tour(board, game, edit rng) {
-    least_price = board.least_price(game, week, prices)
+    least_price = openings.least_price(board, game, week, prices)
     for start in starts {
       // Most weeks cost too much at any start, and a league may have dozens of starts.
       if not lowest.could_take(least_price) { break }
       if not board.can_play(game, week, start) { continue }
-      opening = board.opening(game, week, start, prices, edit rng)
+      opening = openings.at(board, game, week, start, prices, edit rng)
       if opening.evicted.is_empty() { return opening }
       if lowest.offer(opening.price, edit rng) { best = opening }
     }
@@ -95,7 +96,7 @@ fn cheapest_opening(board: Board, game: Int, prices: [Int], edit rng: Rng) -> Op
 fn random_opening(board: Board, game: Int, prices: [Int], edit rng: Rng) -> Opening {
   for (week, starts) in Tour(board, game, edit rng) {
     start = starts.first_where(each => board.can_play(game, week, each)) else continue
-    return board.opening(game, week, start, prices, edit rng)
+    return openings.at(board, game, week, start, prices, edit rng)
   }
 
   panic("a game that's searched has a slot")

@@ -4,12 +4,13 @@ import random { Rng }
 import ./board { Board }
 import ./club { minutes_per_week }
 import ./placing
+import ./rivals
 
 // Lengthens each season until all of its teams have been home for enough starts to play their
 // games. No shorter season has a draw, and a search would take long to find that out a week at a
 // time.
 pub fn wait_for_every_team(edit board: Board) {
-  for league in flexible_leagues(board) {
+  for league in board.club.flexible_leagues() {
     entry = copy board.club.leagues[league]
     var unplayed = entry.teams.map(_ => entry.teams.size - 1), week = 0
     while unplayed.any(games => games > 0) {
@@ -30,42 +31,23 @@ pub fn wait_for_every_team(edit board: Board) {
 // The board has to be full, and stays so. `shortest` is the same board before any season grew, and
 // no season can be shorter than it is there.
 pub fn shorten(edit board: Board, shortest: Board, patience: Int, edit rng: Rng) {
-  flexible = flexible_leagues(board)
+  flexible = board.club.flexible_leagues()
   if flexible.is_empty() { return }
   cut_weeks(edit board, flexible, shortest, patience, edit rng)
   if not board.club.has_dates() { return }
 
-  // Only now is it known which seasons meet.
-  groups = competing_groups(board).filter(group => group.size > 1)
+  // Only now is it known which leagues are rivals.
+  groups = rivals.flexible_groups(board).filter(group => group.size > 1)
   for group in groups.sorted_by(each => -last_start(board, each, last_end(board, each))) {
     cut_days(edit board, group, patience, edit rng)
   }
-}
-
-fn flexible_leagues(board: Board) -> List<Int> {
-  List
-    .filled_by(board.club.leagues.size, league => league)
-    .filter(each => board.club.leagues[each].is_flexible)
-}
-
-// Groups the flexible leagues that can get in each other's way, even if only through a third such
-// league.
-fn competing_groups(board: Board) -> List<List<Int>> {
-  var groups = List<List<Int>>()
-  for league in flexible_leagues(board) {
-    rivals = groups.filter(group => group.any(other => board.leagues_compete(league, other)))
-    groups.retain(group => not rivals.has(group))
-    groups.push(rivals.flat_map(group => group) + [league])
-  }
-
-  groups
 }
 
 // Gives every season the same end, and then takes a week from each in turn until it's stuck. So a
 // season that ends sooner has room for the games that leave one that ends later.
 fn cut_weeks(edit board: Board, flexible: [Int], shortest: Board, patience: Int, edit rng: Rng) {
   (grown, fewest, last) = (ends(board), ends(shortest), last_end(board, flexible))
-  groups = competing_groups(board)
+  groups = rivals.flexible_groups(board)
   for league in flexible { board.set_end(league, last) }
 
   var stuck = List<Int>()
@@ -80,7 +62,7 @@ fn cut_weeks(edit board: Board, flexible: [Int], shortest: Board, patience: Int,
       .flat_map(group => group.sorted_by(league => (fewest[league] <= end, grown[league])))
     for league in turns {
       // Rivals are lengthened together, so once one is stuck, the rest keep what they grew to.
-      if end < grown[league] and stuck.any(other => shortest.leagues_compete(league, other)) {
+      if end < grown[league] and stuck.any(other => rivals.are_rivals(shortest, league, other)) {
         continue
       }
 
@@ -95,7 +77,7 @@ fn cut_weeks(edit board: Board, flexible: [Int], shortest: Board, patience: Int,
 // ends in an earlier week.
 fn cut_days(edit board: Board, group: [Int], patience: Int, edit rng: Rng) {
   (before, monday) = (ends(board), last_end(board, group))
-  earlier = flexible_leagues(board).filter(league => before[league] <= monday - 7)
+  earlier = board.club.flexible_leagues().filter(league => before[league] <= monday - 7)
   for league in earlier { board.set_end(league, monday - 7) }
   for end in reverse monday - 6..monday {
     if not try_end(edit board, group, end, patience, edit rng) { break }
