@@ -1,127 +1,79 @@
 // The search's working copy of a draw. Games may be missing from it, but those that are on it never
-// clash.
-// Weeks and days are the calendar's, counted from the Monday of the earliest first day, so a
-// league's own playing weeks only matter for its byes and for the games that come off the board.
-import ./calendar
-import ./club { League, minutes_per_week }
+// clash. Its games, teams, starts and sheets are numbered by its club, and its weeks by its
+// timetable.
+import ./club { League }
 import ./numbered { NumberedClub }
+import ./timetable { End, Season, Timetable }
 import ./validity { Game }
 
 pub data Spot { week: Int, start: Int, sheet: Int }
 
-// A start in one week: the sheets that are open to its league, the teams that are away, and its
-// games.
-pub data Slot { sheets: List<Int>, away: List<Int>, games: List<Int> = [] }
-
-pub data Season {
-  weeks: List<Int> = [],         // Its playing weeks.
-  weeks_before: List<Int> = [],  // By week, the number of playing weeks that come before it.
-  end: Int = 0,                  // Its games start before this day.
-}
-
 pub type Board {
   pub readonly club: NumberedClub,
-  pub readonly seasons: List<Season>,  // By league.
-  pub readonly spots: List<Spot?>,  // One for each game.
+  pub readonly timetable: Timetable,
+  pub readonly spots: List<Spot?>,                 // One for each game.
   pub readonly team_games: List<List<List<Int>>>,  // By team, and then by week.
-  pub readonly slots: List<List<Slot>>,  // By start, and then by week, to the season's end.
-  first_week: Int,  // The week of src/calendar.stet that's week 0 here.
+  slot_games: List<List<List<Int>>>,               // By start, and then by week.
 }
 
 // Returns a board with no game placed. `weeks` has the length of each league's season.
 pub fn Board.new(leagues: [League], weeks: [Int]) -> Board {
-  first_day = leagues.filter_map(league => league.first_day).map(calendar.day_of).min() else 0
   club = NumberedClub(leagues)
   var board = Board {
-    seasons: List.filled(leagues.size, Season {}),
+    timetable: Timetable(club, weeks),
     spots: List.filled(club.pairings.size, none),
     team_games: List.filled(club.teams.size, []),
-    slots: List.filled(club.starts.size, []),
-    first_week: first_day / 7,
+    slot_games: List.filled(club.starts.size, []),
     club,
   }
 
-  for league in 0..leagues.size {
-    board.lay_out(league, board.end_after(league, weeks[league]))
-  }
-
+  for league in 0..leagues.size { board.make_room(league) }
   board
 }
 
-// Returns the Monday that follows this many of the league's playing weeks.
-pub fn Board.end_after(self, league: Int, weeks: Size) -> Int {
-  if @club.given[league].first_day is none { return weeks * 7 }
-  last = calendar.first_playing_weeks(@club.given[league], weeks).last() else return 0
-  (last + 1 - @first_week) * 7
-}
-
+// Gives a flexible season this many playing weeks, and lifts any games that it leaves out.
 pub fn Board.set_weeks(edit self, league: Int, weeks: Size) {
-  @set_end(league, @end_after(league, weeks))
+  @timetable.set_weeks(@club, league, weeks)
+  @follow_season(league)
 }
 
-// Ends the season before that day, and lifts any games that it leaves out.
-pub fn Board.set_end(edit self, league: Int, end: Int) {
-  require @club.leagues[league].is_flexible
+// Moves the end of a flexible season, and lifts any games that it leaves out.
+pub fn Board.set_end(edit self, league: Int, end: End) {
+  @timetable.set_end(@club, league, end)
+  @follow_season(league)
+}
 
+fn Board.follow_season(edit self, league: Int) {
   for game in 0..@club.pairings.size {
     if @club.pairings[game].league == league
         and @spots[game] is some(spot)
-        and spot.week * 7 + @club.starts[spot.start].day() >= end {
+        and spot.week >= @timetable.slots[spot.start].size {
       @lift(game)
     }
   }
 
-  @lay_out(league, end)
+  @make_room(league)
 }
 
-// Gives the league a slot for each of its starts before that day, and no others.
-fn Board.lay_out(edit self, league: Int, end: Int) {
-  (starts, weeks) = (@club.leagues[league].starts, end.ceil_div(7))
-  for start in starts {
-    count = (end - @club.starts[start].day()).ceil_div(7)
-    @slots[start].truncate(count)
-    for week in @slots[start].size..count { @slots[start].push(@new_slot(league, week, start)) }
+// Keeps a list of games for each of the league's slots, and for each of its teams' weeks.
+fn Board.make_room(edit self, league: Int) {
+  for start in @club.leagues[league].starts {
+    resize(edit @slot_games[start], @timetable.slots[start].size)
   }
 
   for team in @club.leagues[league].teams {
-    @team_games[team].truncate(weeks)
-    @team_games[team].grow_to(weeks, [])
-  }
-
-  var playing = List<Int>(), weeks_before = List<Int>()
-  for week in 0..weeks {
-    weeks_before.push(playing.size)
-    if starts.any(start => @is_open(week, start)) { playing.push(week) }
-  }
-
-  @seasons[league] = Season { weeks: playing, weeks_before, end }
-}
-
-fn Board.new_slot(self, league: Int, week: Int, start: Int) -> Slot {
-  given = @club.given[league]
-  given_start = given.starts[@club.starts[start].index]
-  begins = (@first_week + week) * minutes_per_week + @club.starts[start].begins
-  Slot {
-    sheets: @club.starts[start].sheets.filter(
-      sheet => calendar.check_open(given, given_start, begins, @club.sheets[sheet].key)
-    ),
-    away: @club.leagues[league].teams.filter(
-      team => calendar.check_away(given, given_start, begins, @club.given_team(team))
-    ),
+    resize(edit @team_games[team], @timetable.seasons[league].end.weeks_begun())
   }
 }
 
-pub fn Board.is_open(self, week: Int, start: Int) -> Bool {
-  @slots[start].get(week) is some(slot) and not slot.sheets.is_empty()
+fn resize(edit by_week: List<List<Int>>, weeks: Size) {
+  by_week.truncate(weeks)
+  by_week.grow_to(weeks, [])
 }
 
 // Says whether the calendar allows the game then, whatever other games are on the board.
 pub fn Board.can_play(self, game: Int, week: Int, start: Int) -> Bool {
-  slot = @slots[start].get(week) else return false
-  not slot.sheets.is_empty()
-    and not slot.away.any(
-      team => team == @club.pairings[game].first or team == @club.pairings[game].second
-    )
+  @timetable.slots[start].get(week) is some(slot) and slot.allows(@club.pairings[game])
 }
 
 pub fn Board.can_ever_play(self, game: Int) -> Bool {
@@ -129,7 +81,9 @@ pub fn Board.can_ever_play(self, game: Int) -> Bool {
   @season_of(game).weeks.any(week => starts.any(start => @can_play(game, week, start)))
 }
 
-pub fn Board.season_of(self, game: Int) -> read Season { @seasons[@club.pairings[game].league] }
+pub fn Board.season_of(self, game: Int) -> read Season {
+  @timetable.seasons[@club.pairings[game].league]
+}
 
 pub fn Board.spot_of(self, game: Int) -> Spot { @spots[game] else panic("the game is placed") }
 
@@ -139,7 +93,7 @@ pub fn Board.place(edit self, game: Int, spot: Spot) {
 
   pairing = @club.pairings[game]
   @spots[game] = spot
-  @slots[spot.start][spot.week].games.push(game)
+  @slot_games[spot.start][spot.week].push(game)
   for team in [pairing.first, pairing.second] { @team_games[team][spot.week].push(game) }
 }
 
@@ -147,7 +101,7 @@ pub fn Board.lift(edit self, game: Int) {
   spot = @spot_of(game)
   pairing = @club.pairings[game]
   @spots[game] = none
-  @slots[spot.start][spot.week].games.retain(other => other != game)
+  @slot_games[spot.start][spot.week].retain(other => other != game)
   for team in [pairing.first, pairing.second] {
     @team_games[team][spot.week].retain(other => other != game)
   }
@@ -164,8 +118,8 @@ pub fn Board.restore(edit self, spots: [Spot?]) {
 // Visits each game that's on the ice at some time during a game with this week and start.
 pub fn Board.each_overlapping(self, week: Int, start: Int, visit: fn(Int)) {
   for overlap in @club.starts[start].overlaps {
-    slot = @slots[overlap.start].get(week + overlap.weeks_later) else continue
-    for game in slot.games { visit(game) }
+    games = @slot_games[overlap.start].get(week + overlap.weeks_later) else continue
+    for game in games { visit(game) }
   }
 }
 

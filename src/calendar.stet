@@ -10,6 +10,8 @@ pub const last_week = 417_419  // The last whole week that a Date can hold, in t
 
 pub fn day_of(date: Date) -> Int { date.day_number() - first_monday }
 
+pub fn week_of(date: Date) -> Int { day_of(date) / 7 }
+
 pub fn date_of(day: Int) -> Date { Date.from_day_number(day + first_monday) }
 
 // Returns the minute at which the start comes in that week.

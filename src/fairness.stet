@@ -64,7 +64,7 @@ fn Load.add_layoff(edit self, byes: Int) {
 }
 
 fn load_of(board: Board, team: Int) -> Load {
-  season = board.seasons[board.club.teams[team].league]
+  season = board.timetable.seasons[board.club.teams[team].league]
   var load = Load {}, counted_weeks = 0
   for week, games in board.team_games[team] {
     if games.is_empty() { continue }

@@ -20,7 +20,7 @@ pub fn explain(board: Board, game: Int) -> Leftover {
   var counts = Map<Reason, Int>(), open_slots = 0
   for week in board.season_of(game).weeks {
     for start in board.club.league_of(game).starts {
-      if not board.is_open(week, start) { continue }
+      if not board.timetable.is_open(week, start) { continue }
       open_slots += 1
       for reason in reasons_at(board, game, week, start) { counts.increment(reason) }
     }
@@ -37,7 +37,7 @@ pub fn explain(board: Board, game: Int) -> Leftover {
 }
 
 fn reasons_at(board: Board, game: Int, week: Int, start: Int) -> Set<Reason> {
-  (pairing, slot) = (board.club.pairings[game], board.slots[start][week])
+  (pairing, slot) = (board.club.pairings[game], board.timetable.slots[start][week])
   away = slot.away.filter(team => team == pairing.first or team == pairing.second)
   if not away.is_empty() {
     return Set.of(away.map(team => Reason.team_is_away(board.club.given_team(team).name)))

@@ -11,6 +11,7 @@ pub data Opening { spot: Spot, evicted: List<Int>, price: Int }
 // allow the game then.
 pub fn at(board: Board, game: Int, week: Int, start: Int, prices: [Int], edit rng: Rng) -> Opening {
   pairing = board.club.pairings[game]
+  games_per_week = board.club.league_of(game).games_per_week
   var evicted = List<Int>()
   board.each_overlapping(week, start, other => {
     if board.club.are_linked(pairing, board.club.pairings[other]) { evicted.push(other) }
@@ -18,10 +19,7 @@ pub fn at(board: Board, game: Int, week: Int, start: Int, prices: [Int], edit rn
 
   for team in [pairing.first, pairing.second] {
     games = board.team_games[team][week]
-    if games.count(other => not evicted.has(other))
-        < board.club.leagues[pairing.league].games_per_week {
-      continue
-    }
+    if games.count(other => not evicted.has(other)) < games_per_week { continue }
 
     // There's usually no choice, and then it's much quicker not to make a list.
     if games.size == 1 {
@@ -37,7 +35,8 @@ pub fn at(board: Board, game: Int, week: Int, start: Int, prices: [Int], edit rn
     if not evicted.has(other) { sheet_prices[board.spot_of(other).sheet] += prices[other] }
   })
 
-  sheet = lowest.pick(board.slots[start][week].sheets, each => sheet_prices[each], edit rng)
+  sheet =
+    lowest.pick(board.timetable.slots[start][week].sheets, each => sheet_prices[each], edit rng)
   if sheet_prices[sheet] > 0 {
     board.each_overlapping(week, start, other => {
       if board.spot_of(other).sheet == sheet { evicted.push_unique(other) }

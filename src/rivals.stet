@@ -46,9 +46,11 @@ fn Clash.holds_on(self, ours: [Int], theirs: [Int]) -> Bool {
 // Says whether the calendar lets one of the league's clashes happen. Only dates can keep it from
 // doing so, since without them all seasons begin together and no ice is closed.
 fn comes_up(board: Board, league: Int, clash: Clash) -> Bool {
-  not board.club.has_dates() or board.seasons[league].weeks.any(week => {
-    board.slots[clash.start].get(week) is some(ours)
-      and board.slots[clash.overlap.start].get(week + clash.overlap.weeks_later) is some(theirs)
+  if not board.club.has_dates() { return true }
+  slots = board.timetable.slots
+  board.timetable.seasons[league].weeks.any(week => {
+    slots[clash.start].get(week) is some(ours)
+      and slots[clash.overlap.start].get(week + clash.overlap.weeks_later) is some(theirs)
       and clash.holds_on(ours.sheets, theirs.sheets)
   })
 }

@@ -106,7 +106,7 @@ fn place_flexible_seasons(edit work: Board, leagues: [League], patience: Int, ed
       count = left.count(game => work.club.pairings[game].league == index)
       if count > 0 {
         added = max(1, count / capacity.weekly_limit(league).games)
-        work.set_weeks(index, work.seasons[index].weeks.size + added)
+        work.set_weeks(index, work.timetable.seasons[index].weeks.size + added)
       }
     }
   }

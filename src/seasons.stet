@@ -2,9 +2,10 @@
 // over, so one league may have taken weeks that it could have shared with others.
 import random { Rng }
 import ./board { Board }
-import ./club { minutes_per_week }
+import ./club { Day, minutes_per_week }
 import ./placing
 import ./rivals
+import ./timetable { End }
 
 // Lengthens each season until all of its teams have been home for enough starts to play their
 // games. No shorter season has a draw, and a search would take long to find that out a week at a
@@ -14,10 +15,11 @@ pub fn wait_for_every_team(edit board: Board) {
     entry = copy board.club.leagues[league]
     var unplayed = entry.teams.map(_ => entry.teams.size - 1), week = 0
     while unplayed.any(games => games > 0) {
-      if board.seasons[league].end == week * 7 { board.set_end(league, (week + 1) * 7) }
+      if end_of(board, league).week == week { board.set_end(league, End { week: week + 1 }) }
       for index, team in entry.teams {
         starts = entry.starts.count(start => {
-          board.is_open(week, start) and not board.slots[start][week].away.has(team)
+          board.timetable.is_open(week, start)
+            and not board.timetable.slots[start][week].away.has(team)
         })
 
         unplayed[index] -= min(starts, entry.games_per_week)
@@ -38,7 +40,7 @@ pub fn shorten(edit board: Board, shortest: Board, patience: Int, edit rng: Rng)
 
   // Only now is it known which leagues are rivals.
   groups = rivals.flexible_groups(board).filter(group => group.size > 1)
-  for group in groups.sorted_by(each => -last_start(board, each, last_end(board, each))) {
+  for group in groups.sorted_by(each => -last_start(board, each, last_end(board, each).week)) {
     cut_days(edit board, group, patience, edit rng)
   }
 }
@@ -51,14 +53,14 @@ fn cut_weeks(edit board: Board, flexible: [Int], shortest: Board, patience: Int,
   for league in flexible { board.set_end(league, last) }
 
   var stuck = List<Int>()
-  for week in reverse 0..last / 7 {
-    end = week * 7
+  for week in reverse 0..last.week {
+    end = End { week }
 
     // The group that would end last goes first. Within one, a league that's sure to be stuck goes
     // first, and then the shortest, so that none is stretched just to take a rival's last week.
     turns = groups
-      .map(group => group.filter(league => board.seasons[league].end == end + 7))
-      .sorted_by(group => -last_start(board, group, end))
+      .map(group => group.filter(league => end_of(board, league).week == week + 1))
+      .sorted_by(group => -last_start(board, group, week))
       .flat_map(group => group.sorted_by(league => (fewest[league] <= end, grown[league])))
     for league in turns {
       // Rivals are lengthened together, so once one is stuck, the rest keep what they grew to.
@@ -76,23 +78,25 @@ fn cut_weeks(edit board: Board, flexible: [Int], shortest: Board, patience: Int,
 // Ends these rivals as early in their last week as they can, even if that lengthens a season that
 // ends in an earlier week.
 fn cut_days(edit board: Board, group: [Int], patience: Int, edit rng: Rng) {
-  (before, monday) = (ends(board), last_end(board, group))
-  earlier = board.club.flexible_leagues().filter(league => before[league] <= monday - 7)
-  for league in earlier { board.set_end(league, monday - 7) }
-  for end in reverse monday - 6..monday {
+  (before, last_week) = (ends(board), last_end(board, group).week - 1)
+  earlier =
+    board.club.flexible_leagues().filter(league => before[league] <= End { week: last_week })
+  for league in earlier { board.set_end(league, End { week: last_week }) }
+  for day in reverse 1..Day.all.size {
+    end = End { week: last_week, day }
     if not try_end(edit board, group, end, patience, edit rng) { break }
   }
 
   // The earlier seasons now give back the weeks that they don't need.
-  for league in earlier.sorted_by(each => -last_start(board, [each], before[each])) {
-    for week in reverse before[league] / 7..board.seasons[league].end.ceil_div(7) {
-      if not try_end(edit board, [league], week * 7, patience, edit rng) { break }
+  for league in earlier.sorted_by(each => -last_start(board, [each], before[each].week)) {
+    for week in reverse before[league].week..end_of(board, league).weeks_begun() {
+      if not try_end(edit board, [league], End { week }, patience, edit rng) { break }
     }
   }
 }
 
-// Ends each of these leagues before that day. If the games don't fit, it puts everything back.
-fn try_end(edit board: Board, leagues: [Int], end: Int, patience: Int, edit rng: Rng) -> Bool {
+// Gives each of these leagues that end. If the games don't fit, it puts everything back.
+fn try_end(edit board: Board, leagues: [Int], end: End, patience: Int, edit rng: Rng) -> Bool {
   (old_ends, old_spots) = (ends(board), copy board.spots)
   for league in leagues { board.set_end(league, end) }
   lifted = board.club.all_games().filter(game => board.spots[game] is none)
@@ -103,17 +107,19 @@ fn try_end(edit board: Board, leagues: [Int], end: Int, patience: Int, edit rng:
   false
 }
 
-fn ends(board: Board) -> List<Int> { board.seasons.map(season => season.end) }
+fn end_of(board: Board, league: Int) -> End { board.timetable.seasons[league].end }
 
-fn last_end(board: Board, leagues: [Int]) -> Int {
-  leagues.map(league => board.seasons[league].end).max() else panic("there's a league")
+fn ends(board: Board) -> List<End> { board.timetable.seasons.map(season => season.end) }
+
+fn last_end(board: Board, leagues: [Int]) -> End {
+  leagues.map(league => end_of(board, league)).max() else panic("there's a league")
 }
 
-// Returns the minute of the last start with open ice that these leagues have before that day.
-fn last_start(board: Board, leagues: [Int], end: Int) -> Int {
+// Returns the minute of the last start with open ice that these leagues have before that week.
+fn last_start(board: Board, leagues: [Int], before_week: Int) -> Int {
   starts = leagues.flat_map(league => board.club.leagues[league].starts)
-  for week in reverse 0..end / 7 {
-    open = starts.filter(start => board.is_open(week, start))
+  for week in reverse 0..before_week {
+    open = starts.filter(start => board.timetable.is_open(week, start))
     if open.map(start => board.club.starts[start].begins).max() is some(begins) {
       return week * minutes_per_week + begins
     }

@@ -33,7 +33,7 @@ test "before any search, a season is as long as the team that's away needs" {
   league.teams[3].away = [samples.dates("2027-10-04", last_day_away)]
   var board = Board([league], [1])
   wait_for_every_team(edit board)
-  expect board.seasons[0].weeks.size == weeks
+  expect board.timetable.seasons[0].weeks.size == weeks
 }
 
 // Rivals.
@@ -79,7 +79,7 @@ test "a short season isn't stretched for a rival unless the two then end in an e
   var board = Board(leagues, [1, 4]), rng = random.new(1)
   expect placing.place(edit board, board.club.all_games(), 1000, edit rng).is_empty()
   shorten(edit board, Board(leagues, [1, 3]), 1000, edit rng)
-  expect board.seasons.map(season => season.weeks.size) == [1, 4]
+  expect board.timetable.seasons.map(season => season.weeks.size) == [1, 4]
 }
 
 test "rivals end on the earliest day, and a season by itself avoids late games first" {
