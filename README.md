@@ -131,9 +131,8 @@ two teams, may be in any order. It refuses one that breaks any rule, including t
 `club_file.parse` reads the file, and `report` writes the text. examples/library.stet is a whole
 program that uses it.
 
-The search begins each season at the fewest weeks that its ice and its teams' absences allow. It places
-games one at a time and evicts those in the way (src/placing.stet), and shortens any seasons that grew
-too long (src/seasons.stet). It then moves chains of games, and keeps each change that's no less fair
+The search places games one at a time and evicts those in the way (src/placing.stet), and finds the
+lengths of the seasons that have none set (src/seasons.stet). It then moves chains of games, and keeps each change that's no less fair
 (src/balancing.stet, src/fairness.stet).
 
 ## What's proved, and what's tested

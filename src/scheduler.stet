@@ -2,8 +2,6 @@
 import random { Rng }
 import ./balancing
 import ./board { Board }
-import ./calendar
-import ./capacity
 import ./club { League }
 import ./draw { Draw }
 import ./leftovers { Leftover }
@@ -26,7 +24,7 @@ pub type NoDraw =
   | not_found(List<Leftover>)  // These games had no place in the fullest draw that was tried.
 
 const placing_steps_per_effort = 10_000
-const shortening_steps_per_effort = 1_000  // Its last try usually fails, and so takes all of these.
+const cutting_steps_per_effort = 1_000  // A season's last cut usually fails, and so takes them all.
 const balancing_tries_per_effort = 5_000
 
 pub fn build(leagues: [League], options: Options = Options {}) -> Draw fails NoDraw {
@@ -56,12 +54,11 @@ pub fn build(leagues: [League], options: Options = Options {}) -> Draw fails NoD
     fail :impossible(found)
   }
 
-  shortest = shortest_seasons(leagues)
-  var work = copy shortest, rng = random.new(options.seed)
+  var work = seasons.empty_board(leagues), rng = random.new(options.seed)
   patience = options.effort * placing_steps_per_effort
-  place_fixed_seasons(edit work, patience, edit rng)
-  place_flexible_seasons(edit work, leagues, patience, edit rng)
-  seasons.shorten(edit work, shortest, options.effort * shortening_steps_per_effort, edit rng)
+  place_fixed_games(edit work, patience, edit rng)
+  cutting_patience = options.effort * cutting_steps_per_effort
+  seasons.place_flexible_games(edit work, patience, cutting_patience, edit rng)
   balancing.balance(edit work, options.effort * balancing_tries_per_effort, edit rng)
 
   games = work.games()
@@ -70,44 +67,10 @@ pub fn build(leagues: [League], options: Options = Options {}) -> Draw fails NoD
   Draw.of(leagues, in_order) else panic("the search placed games that break a rule")
 }
 
-// Returns an empty board, on which no season is longer than it has to be.
-fn shortest_seasons(leagues: [League]) -> Board {
-  var empty = Board(leagues, leagues.map(first_length))
-  seasons.wait_for_every_team(edit empty)
-  empty
-}
-
-fn first_length(league: League) -> Int {
-  calendar.fixed_weeks(league)
-    else obstacles.fewest_weeks(league)
-    else panic("no ice is an obstacle")
-}
-
-fn place_fixed_seasons(edit work: Board, patience: Int, edit rng: Rng) {
+fn place_fixed_games(edit work: Board, patience: Int, edit rng: Rng) {
   games = work.club.all_games().filter(game => not work.club.league_of(game).is_flexible)
   left = placing.place(edit work, games, patience, edit rng)
   if not left.is_empty() {
     fail NoDraw.not_found(left.map(game => leftovers.explain(work, game)))
-  }
-}
-
-// This always ends, because a league that keeps growing comes to weeks that are empty.
-fn place_flexible_seasons(edit work: Board, leagues: [League], patience: Int, edit rng: Rng) {
-  var left = work.club.all_games().filter(game => work.club.league_of(game).is_flexible)
-  var idle_rounds = 0
-  loop {
-    // A league may wait a whole season for its ice, and each round is slower than the last. So the
-    // longer nothing has fitted, the sooner a round gives up.
-    waiting = left.size
-    left = placing.place(edit work, left, patience / (idle_rounds + 1).pow(2), edit rng)
-    if left.is_empty() { return }
-    idle_rounds = if left.size < waiting { 0 } else { idle_rounds + 1 }
-    for index, league in leagues {
-      count = left.count(game => work.club.pairings[game].league == index)
-      if count > 0 {
-        added = max(1, count / capacity.weekly_limit(league).games)
-        work.set_weeks(index, work.timetable.seasons[index].weeks.size + added)
-      }
-    }
   }
 }

@@ -4,12 +4,13 @@ import ./model
 import ./quick
 import ./report
 import ./samples
+import ./capacity
 
 // Returns the games of the attempt that `quick.build` explains when it gives up. A NoDraw doesn't
 // hold them, so this makes the same attempt again.
 pub fn best_quick_attempt(leagues: [League]) -> List<Game> {
-  var work = shortest_seasons(leagues), rng = random.new(default_seed)
-  _ = place_fixed_seasons(edit work, placing_steps_per_effort, edit rng) catch _ {}
+  var work = seasons.empty_board(leagues), rng = random.new(default_seed)
+  _ = place_fixed_games(edit work, placing_steps_per_effort, edit rng) catch _ {}
   work.games()
 }
 

@@ -32,7 +32,7 @@ test "before any search, a season is as long as the team that's away needs" {
   league.games_per_week = games_per_week
   league.teams[3].away = [samples.dates("2027-10-04", last_day_away)]
   var board = Board([league], [1])
-  wait_for_every_team(edit board)
+  wait_for_every_team(edit board, league: 0)
   expect board.timetable.seasons[0].weeks.size == weeks
 }
 
@@ -78,7 +78,7 @@ test "a short season isn't stretched for a rival unless the two then end in an e
   ]
   var board = Board(leagues, [1, 4]), rng = random.new(1)
   expect placing.place(edit board, board.club.all_games(), 1000, edit rng).is_empty()
-  shorten(edit board, Board(leagues, [1, 3]), 1000, edit rng)
+  cut_weeks(edit board, floors_of(Board(leagues, [1, 3])), 1000, edit rng)
   expect board.timetable.seasons.map(season => season.weeks.size) == [1, 4]
 }
 
