@@ -5,9 +5,12 @@ import unicode
 pub const minutes_per_day = 24 * 60
 pub const minutes_per_week = 7 * minutes_per_day
 
+pub const max_season_weeks = 1000
+pub const max_games_per_week = 1000
+
 pub type GameMinutes = Int where 1 <= it <= minutes_per_day
-pub type SeasonWeeks = Int where 1 <= it <= 1000
-pub type GamesPerWeek = Int where 1 <= it <= 1000
+pub type SeasonWeeks = Int where 1 <= it <= max_season_weeks
+pub type GamesPerWeek = Int where 1 <= it <= max_games_per_week
 pub type MinuteOfDay = Int where 0 <= it < minutes_per_day
 
 // A week runs from Monday to Sunday.

@@ -3,12 +3,32 @@ import time { Date }
 import unicode
 import ./club { Day, GameMinutes, GamesPerWeek, League, MinuteOfDay, Player, SeasonWeeks, Sheet }
 import ./club { Closure, ClubDate, Dates, Start, Team, name_key }
+import ./club { max_games_per_week, max_season_weeks }
 
 // `line` counts from 1. It's none for a mistake in the file as a whole.
 pub data Mistake { line: Int?, message: Text }
 
-// A line of the form `key: value`.
-data Line { number: Int, is_indented: Bool, key: Text, value: Text }
+// A heading begins a section of the file. A league has each setting at most once, and any number of
+// items.
+type Role = heading | setting | item
+
+// A league's keys are suggested in this order.
+table Key        | text: Str        | role: Role | has_date: Bool {
+  sheets         | "sheets"         | :heading   | false
+  league         | "league"         | :heading   | false
+  team           | "team"           | :item      | false
+  start          | "start"          | :item      | false
+  game_length    | "game length"    | :setting   | false
+  first_day      | "first day"      | :setting   | true
+  last_day       | "last day"       | :setting   | true
+  closed         | "closed"         | :item      | true
+  away           | "away"           | :item      | true
+  weeks          | "weeks"          | :setting   | false
+  games_per_week | "games per week" | :setting   | false
+}
+
+// A line of the form `key: value`. Its key is none if the format has no such key.
+data Line { number: Int, is_indented: Bool, key: Key?, value: Text }
 
 fn Line.mistake(self, message: Str) -> Mistake { Mistake { line: @number, message } }
 
@@ -26,13 +46,11 @@ pub fn parse(text: Str) -> List<League> {
   // The first section is about the club, and each `league` line begins another.
   var sections: List<List<Line>> = [[]]
   for line in take split_lines(text) {
-    if line.key == "league" { sections.push([]) }
+    if line.key is some(:league) { sections.push([]) }
     sections[sections.size - 1].push(line)
   }
 
-  has_dates = sections.any(
-    section => section.any(line => line.key is "first day" | "last day" | "closed" | "away")
-  )
+  has_dates = sections.any(section => section.any(line => line.key is some(key) and key.has_date))
   var club = Club { sheets: parse_sheets(sections[0]), has_dates }
   for line in sections[0][1..] {
     closure = parse_closure(line, edit club)
@@ -72,21 +90,25 @@ fn split_lines(text: Str) -> List<Line> {
     if content.is_empty() or content.starts_with("#") { continue }
     (key, some(value)) = content.cut(':')
       else fail Mistake { line: number, message: "expected a line such as `league: Open`" }
-    words = unicode.words(key).map(name_key)
     is_indented = not raw.starts_with(content)
-    lines.push(Line { number, is_indented, key: words.join(" "), value: unicode.trim(value) })
+    lines.push(Line { number, is_indented, key: parse_key(key), value: unicode.trim(value) })
   }
 
   lines
 }
 
+fn parse_key(text: Str) -> Key? {
+  plain = unicode.words(text).map(name_key).join(" ")
+  Key.all.first_where(key => key.text == plain)
+}
+
 fn parse_sheets(lines: [Line]) -> List<Sheet> {
   line = lines.first() else fail Mistake { line: none, message: "it has to begin with `sheets`" }
-  if line.key != "sheets" {
+  if line.key is not some(:sheets) {
     fail line.mistake("expected `sheets`, as in `sheets: A, B, C`")
   }
 
-  if lines[1..].first_where(other => other.key != "closed") is some(extra) {
+  if lines[1..].first_where(other => other.key is not some(:closed)) is some(extra) {
     fail extra.mistake("expected `league`, as in `league: Open`")
   }
 
@@ -99,64 +121,112 @@ fn parse_sheets(lines: [Line]) -> List<Sheet> {
   names.map(name => Sheet(name))
 }
 
+// Only the first mistake is reported. Each line is checked as it's read, and what depends on the
+// whole league comes after that.
 fn parse_league(heading: Line, lines: [Line], edit club: Club) -> League {
-  name = parse_name(heading, heading.value)
-  var teams = List<Team>(), starts = List<Start>(), settings = Set<Text>()
-  var length: GameMinutes? = none, weeks: SeasonWeeks? = none, games_per_week: GamesPerWeek = 1
-  var first_day: ClubDate? = none, last_day: ClubDate? = none
-  var closures = copy club.closures, absences = List<Absence>()
-  var has_indents = heading.is_indented
+  var draft = Draft { name: parse_name(heading, heading.value), closures: club.closures }
+  var layout = Layout { has_indents: heading.is_indented }
   for line in lines {
-    // Such a line may have been meant for the whole club.
-    if line.key == "closed" and has_indents and not line.is_indented {
-      fail line.mistake("`closed` isn't indented, so move it above the first league, or indent it")
-    }
-
-    if line.is_indented { has_indents = true }
-    is_setting = line.key is not "team" | "start" | "closed" | "away"
-    if is_setting and not settings.add(line.key) { fail line.mistake("`{line.key}` is repeated") }
-    match line.key[..] {
-      "team" => teams.push(parse_team(line, teams))
-      "start" => starts.push(parse_start(line, club.sheets, starts))
-      "game length" => length = parse_length(line, line.value)
-      "weeks" => weeks = parse_count(line)
-      "games per week" => games_per_week = parse_count(line)
-      "first day" => first_day = parse_date(line, line.value, edit club)
-      "last day" => last_day = parse_date(line, line.value, edit club)
-      "closed" => closures.push(parse_closure(line, edit club))
-      "away" => absences.push(parse_absence(line, edit club))
-      else => {
-        others = if club.has_dates { "first day, last day, closed, away, " } else { "" }
-        fail line.mistake("expected team, start, game length, {others}weeks or games per week")
-      }
-    }
-
-    if weeks is not none and last_day is not none {
-      fail line.mistake("a league can't have both `weeks` and `last day`")
-    }
+    layout.admit(line)
+    draft.read_line(line, edit club)
   }
 
-  for absence in absences {
-    edit team = teams.first_where(known => is_same_name(known.name, absence.team))
+  draft.attach_absences()
+  draft.finish(heading, club)
+}
+
+// How a league's lines have been laid out so far, whatever their values.
+data Layout { has_indents: Bool, settings: List<Key> = [] }
+
+fn Layout.admit(edit self, line: Line) {
+  // Such a line may have been meant for the whole club.
+  if line.key is some(:closed) and @has_indents and not line.is_indented {
+    fail line.mistake("`closed` isn't indented, so move it above the first league, or indent it")
+  }
+
+  if line.is_indented { @has_indents = true }
+  if line.key is some(key) and key.role is :setting {
+    if @settings.has(key) { fail line.mistake("`{key.text}` is repeated") }
+    @settings.push(key)
+  }
+}
+
+// What a league's lines have given so far.
+data Draft {
+  name: Text,
+  closures: List<Closure>,
+  teams: List<Team> = [],
+  starts: List<Start> = [],
+  absences: List<Absence> = [],
+  game_minutes: GameMinutes? = none,
+  weeks: SeasonWeeks? = none,
+  games_per_week: GamesPerWeek = 1,
+  first_day: ClubDate? = none,
+  last_day: LastDay? = none,
+}
+
+// These keep their lines to be blamed, since the team or the first day may be given later.
+data Absence { line: Line, team: Text, dates: Dates }
+data LastDay { line: Line, date: ClubDate }
+
+fn Draft.read_line(edit self, line: Line, edit club: Club) {
+  key = line.key else fail unexpected_key(line, club)
+  match key {
+    :team => @teams.push(parse_team(line, @teams))
+    :start => @starts.push(parse_start(line, club.sheets, @starts))
+    :game_length => @game_minutes = parse_length(line, line.value)
+    :first_day => @first_day = parse_date(line, line.value, edit club)
+    :last_day => @last_day = LastDay { line, date: parse_date(line, line.value, edit club) }
+    :closed => @closures.push(parse_closure(line, edit club))
+    :away => @absences.push(parse_absence(line, edit club))
+    :weeks => @weeks = parse_count(line, max_season_weeks)
+    :games_per_week => @games_per_week = parse_count(line, max_games_per_week)
+    :sheets | :league => fail unexpected_key(line, club)
+  }
+
+  if @weeks is not none and @last_day is not none {
+    fail line.mistake("a league can't have both `weeks` and `last day`")
+  }
+}
+
+fn unexpected_key(line: Line, club: Club) -> Mistake {
+  keys = Key.all.filter(key => key.role is not :heading and (club.has_dates or not key.has_date))
+  others = keys[..keys.size - 1].map(key => key.text).join(", ")
+  line.mistake("expected {others} or {keys[keys.size - 1].text}")
+}
+
+fn Draft.attach_absences(edit self) {
+  for absence in @absences {
+    edit team = @teams.first_where(known => is_same_name(known.name, absence.team))
       else fail absence.line.mistake("this league has no team named {absence.team}")
     team.away.push(absence.dates)
   }
-
-  if first_day is some(first) and last_day is some(last) and last < first {
-    line = lines.first_where(each => each.key == "last day") else panic("it was read from one")
-    fail line.mistake("the last day is before the first day")
-  }
-
-  game_minutes = length else fail heading.mistake("{name} has no `game length`")
-  if club.has_dates and first_day is none {
-    fail heading.mistake("{name} has no `first day`, which every league needs in a file with dates")
-  }
-
-  League { name, teams, starts, game_minutes, weeks, games_per_week, first_day, last_day, closures }
 }
 
-// Its team may be listed later.
-data Absence { line: Line, team: Text, dates: Dates }
+fn Draft.finish(take self, heading: Line, club: Club) -> League {
+  if @first_day is some(first) and @last_day is some(last) and last.date < first {
+    fail last.line.mistake("the last day is before the first day")
+  }
+
+  game_minutes = @game_minutes else fail heading.mistake("{@name} has no `game length`")
+  if club.has_dates and @first_day is none {
+    fail heading.mistake(
+      "{@name} has no `first day`, which every league needs in a file with dates"
+    )
+  }
+
+  League {
+    name: @name,
+    teams: @teams,
+    starts: @starts,
+    game_minutes,
+    weeks: @weeks,
+    games_per_week: @games_per_week,
+    first_day: @first_day,
+    last_day: @last_day?.date,
+    closures: @closures,
+  }
+}
 
 // Reads "Rocks: 2027-12-14", or "Rocks: 2027-12-14 to 2027-12-21".
 fn parse_absence(line: Line, edit club: Club) -> Absence {
@@ -294,9 +364,9 @@ fn parse_length(line: Line, text: Str) -> GameMinutes {
   GameMinutes.of(parse_minutes(text) else fail usage) else fail usage
 }
 
-fn parse_count(line: Line) -> Int {
-  if line.value.to_int() is some(count) and 1 <= count <= 1000 { return count }
-  fail line.mistake("expected a number from 1 to 1000")
+fn parse_count(line: Line, most: Int) -> Int {
+  if line.value.to_int() is some(count) and 1 <= count <= most { return count }
+  fail line.mistake("expected a number from 1 to {most}")
 }
 
 // Reads a list with commas between its names, which all have to differ.
