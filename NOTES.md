@@ -57,8 +57,9 @@ None.
 - A player's name can't contain `,` `:` `#` `;` `&` `/` `+` `|` or the word "and", and two names with
   only a space or a tab between them are one person. A sheet's name can contain `#` only if every
   sheet's does. A team with a roster can't have `#` and then a space in its name.
-- All that follows a start's `on` is sheets' names. So a `for` there is refused as a sheet that the
-  club doesn't have, unless it's part of a sheet's name.
+- A start's words are separated by plain spaces or tabs, and a closure's or an absence's by any white
+  space. All that follows a start's `on` is sheets' names. So a `for` there is refused as a sheet that
+  the club doesn't have, unless it's part of a sheet's name.
 - Any white space at the start of a line is an indent. A league's own `league` line counts among the
   earlier lines whose indent makes a `closed` line need one.
 - The limits on dates are on those that are given, and a season may run on past them. Dates that are

@@ -305,31 +305,43 @@ fn has_other_separator(roster: Str) -> Bool {
 // Reads "Tue 20:45 late for 1:30 on A, B". Without `on`, the start has all of the club's sheets.
 fn parse_start(line: Line, club_sheets: [Sheet], earlier: [Start]) -> Start {
   usage = line.mistake("expected a start such as `Tue 18:30` or `Tue 20:45 late on A, B`")
-  words = line.value.words().list()
-  [day_word, time_word, ..] = words else fail usage
-  day = parse_day(day_word) else fail usage
-  minute = MinuteOfDay.of(parse_minutes(time_word) else fail usage) else fail usage
+
+  // Only ASCII white space separates these words. In a closure or an absence, any white space does.
+  all_words = line.value.words().list()
+  var words = Words { rest: all_words }
+  day = parse_day(words.next()) else fail usage
+  minute = MinuteOfDay.of(parse_minutes(words.next()) else fail usage) else fail usage
   if earlier.any(start => start.day == day and start.minute == minute) {
     fail line.mistake("this league already has that start")
   }
 
-  is_late = words.size > 2 and is_same_name(words[2], "late")
-  var rest = words[if is_late { 3 } else { 2 }..], game_minutes: GameMinutes? = none
-  if not rest.is_empty() and is_same_name(rest[0], "for") {
-    game_minutes = parse_length(line, rest.get(1) else "")
-    rest = rest[2..]
-    if not rest.is_empty() and not is_same_name(rest[0], "on") {
-      fail line.mistake("only `on` can follow the length, as in `Tue 20:45 late for 1:30 on A, B`")
-    }
+  var start = Start { day, minute, sheets: club_sheets, is_late: words.accept("late") }
+  if words.accept("for") { start.game_minutes = parse_length(line, words.next()) }
+  if words.accept("on") {
+    start.sheets = parse_some_sheets(line, words.rest, club_sheets)
+  } else if not words.rest.is_empty() {
+    if start.game_minutes is none { fail usage }
+    fail line.mistake("only `on` can follow the length, as in `Tue 20:45 late for 1:30 on A, B`")
   }
 
-  if rest.is_empty() {
-    return Start { day, minute, sheets: club_sheets, is_late, game_minutes }
-  }
+  start
+}
 
-  if not is_same_name(rest[0], "on") { fail usage }
-  sheets = parse_some_sheets(line, rest[1..], club_sheets)
-  Start { day, minute, sheets, is_late, game_minutes }
+// The words of a line that haven't been read yet.
+data Words { rest: [Str] }
+
+// Reads the next word, which is empty at the end of the line.
+fn Words.next(edit self) -> Str {
+  word = @rest.first() else return ""
+  @rest = @rest[1..]
+  word
+}
+
+// Reads the next word only if it's this one.
+fn Words.accept(edit self, keyword: Str) -> Bool {
+  is_next = @rest.first() is some(word) and is_same_name(word, keyword)
+  if is_next { @rest = @rest[1..] }
+  is_next
 }
 
 // Reads the words that follow `on`.
