@@ -14,6 +14,11 @@ pub type Obstacle =
 
 pub data Shortfall { games: Int, weeks: Int, fewest_weeks: Int, limit: WeeklyLimit }
 
+// Says whether the league has no start with open ice within its first and last days, so that its
+// weekly limit isn't to blame. Nothing else leaves a season with no weeks, as `weeks` is at
+// least 1.
+pub fn Shortfall.has_no_open_ice(self) -> Bool { @weeks == 0 }
+
 // Returns every such obstacle. If there's none, a draw may still be impossible.
 pub fn find(leagues: [League]) -> List<Obstacle> {
   claim every obstacle in result {
@@ -158,8 +163,10 @@ pub proof fn an_obstacle_rules_out_a_draw(
   }
 }
 
-// The report takes a shortfall of no weeks to mean that the league never has a start with open ice.
+// `has_no_open_ice` means what it says.
 pub proof fn a_season_of_no_weeks_has_no_open_ice(league: League, shortfall: Shortfall, week: Int) {
-  require falls_short(league, shortfall), shortfall.weeks == 0, 0 <= week <= calendar.last_week
+  require falls_short(league, shortfall),
+    shortfall.has_no_open_ice(),
+    0 <= week <= calendar.last_week
   claim not calendar.is_playing_week(league, week)
 }

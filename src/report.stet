@@ -24,31 +24,43 @@ pub fn describe(built: Draw) -> Text {
   sections.join("\n")
 }
 
+// The columns of a league's games, in order.
+table Column | title: Str {
+  week       | "Week"
+  date       | "Date"
+  day        | "Day"
+  start      | "Start"
+  sheet      | "Sheet"
+  game       | "Game"
+}
+
 fn games_table(built: Draw, index: Size) -> Text {
   league = built.leagues[index]
+  columns = Column.all.filter(column => column is not :date or league.first_day is not none)
   games = built.games.filter(game => game.league == index)
-  var rows: List<List<Text>> = [["Week", "Day", "Start", "Sheet", "Game"]]
-  if league.first_day is not none { rows[0].insert(1, "Date") }
   in_order = games.sorted_by(game => {
     (game.week, league.starts[game.start].minute_of_week(), sheet_position(league, game))
   })
 
-  for game in in_order {
-    start = league.starts[game.start]
-    time = "{(start.minute / 60).zero_pad(2)}:{(start.minute % 60).zero_pad(2)}"
-    var row: List<Text> = [
-      "{Int(game.week) + 1}",
-      start.day.title,
-      if start.is_late { "{time} late" } else { time },
-      game.sheet.name,
-      "{league.teams[game.first].name} v {league.teams[game.second].name}",
-    ]
-
-    if built.date(game) is some(date) { row.insert(1, "{date}") }
-    rows.push(row)
-  }
-
+  var rows: List<List<Text>> = [columns.map(column => "{column.title}")]
+  for game in in_order { rows.push(columns.map(column => cell(built, game, column))) }
   unicode.format_table(rows, [:right])
+}
+
+fn cell(built: Draw, game: Game, column: Column) -> Text {
+  league = built.leagues[game.league]
+  start = league.starts[game.start]
+  match column {
+    :week => "{Int(game.week) + 1}"
+    :date => "{built.date(game) else panic("the league has a first day")}"
+    :day => start.day.title
+    :start => {
+      time = "{(start.minute / 60).zero_pad(2)}:{(start.minute % 60).zero_pad(2)}"
+      if start.is_late { "{time} late" } else { time }
+    }
+    :sheet => game.sheet.name
+    :game => "{league.teams[game.first].name} v {league.teams[game.second].name}"
+  }
 }
 
 fn sheet_position(league: League, game: Game) -> Int {
@@ -100,16 +112,15 @@ fn explain_obstacle(obstacle: Obstacle) -> Text {
     :opponents_share_player(league, first, second, player) =>
       "{league}: {first} and {second} have to meet, but {player} plays for both."
     :no_ice(league) => "{league}: there's no start time with a sheet to play on."
+    :season_too_short(league, shortfall) if shortfall.has_no_open_ice() =>
+      "{league}: it has no playing weeks, "
+        + "as it has no start with open ice within its first and last days."
     :season_too_short(league, shortfall) => "{league}: {explain_shortfall(shortfall)}"
     :no_first_day(league) => "{league}: it needs a first day, as the club has dates."
   }
 }
 
 fn explain_shortfall(shortfall: Shortfall) -> Text {
-  if shortfall.weeks == 0 {
-    return "it has no playing weeks, as it has no start with open ice within its first and last days."
-  }
-
   cause = match shortfall.limit.cause {
     :ice => "its sheets and start times hold"
     :teams => "its teams can play"
