@@ -4,6 +4,7 @@ import ./club { League, Sheet, Team, minutes_per_day, minutes_per_week }
 
 pub type NumberedClub {
   pub readonly given: List<League>,
+  pub readonly has_dates: Bool,
   pub readonly leagues: List<LeagueEntry> = [],
   pub readonly teams: List<TeamEntry> = [],
   pub readonly starts: List<StartEntry> = [],
@@ -18,8 +19,9 @@ pub data LeagueEntry { teams: List<Int>, starts: List<Int>, is_flexible: Bool, g
 pub data TeamEntry { league: Int, index: Int }
 
 pub data StartEntry {
-  index: Int,
-  begins: Int,
+  league: Int,
+  index: Int,   // Its position in its league's list.
+  begins: Int,  // This and `ends` are minutes of the week.
   ends: Int,
   is_late: Bool,
   sheets: List<Int>,
@@ -35,7 +37,8 @@ pub data Overlap { start: Int, weeks_later: Int }
 pub data Pairing { league: Int, first: Int, second: Int }
 
 pub fn NumberedClub.new(leagues: [League]) -> NumberedClub {
-  var club = NumberedClub { given: leagues }
+  has_dates = leagues.any(league => league.first_day is not none)
+  var club = NumberedClub { given: leagues, has_dates }
   for league in leagues { club.add_league(league) }
   for start in 0..club.starts.size {
     club.starts[start].overlaps = overlaps_of(club.starts[start], club.starts)
@@ -62,7 +65,14 @@ fn NumberedClub.add_league(edit self, league: League) {
     ends = begins + league.minutes_at(start)
     sheets = start.sheets.map(sheet => @sheet_number(sheet))
     starts.push(@starts.size)
-    @starts.push(StartEntry { index, begins, ends, is_late: start.is_late, sheets })
+    @starts.push(StartEntry {
+      league: @leagues.size,
+      index,
+      begins,
+      ends,
+      is_late: start.is_late,
+      sheets,
+    })
   }
 
   @leagues.push(LeagueEntry {
@@ -113,8 +123,6 @@ pub fn NumberedClub.league_of(self, game: Int) -> read LeagueEntry {
 pub fn NumberedClub.given_team(self, team: Int) -> read Team {
   @given[@teams[team].league].teams[@teams[team].index]
 }
-
-pub fn NumberedClub.has_dates(self) -> Bool { @given.any(league => league.first_day is not none) }
 
 // Says whether the games have a team or a player in common.
 pub fn NumberedClub.are_linked(self, a: Pairing, b: Pairing) -> Bool {

@@ -1,20 +1,41 @@
 // Two leagues are rivals if their games could be on the ice at the same time, with a sheet or a
 // player in common. With dates, that depends on how long their seasons are on the board.
 import ./board { Board }
-import ./numbered { NumberedClub, Overlap }
+import ./numbered { Overlap }
 
-// A weekly start of one league that overlaps one of another's, with a sheet or a player in common.
-data Clash { start: Int, overlap: Overlap, has_shared_player: Bool }
+// A weekly start of one league, and one of another's that overlaps it.
+data StartPair { start: Int, overlap: Overlap, has_shared_player: Bool }
 
-pub fn are_rivals(board: Board, a: Int, b: Int) -> Bool {
-  weekly_clashes(board.club, a, b).any(clash => comes_up(board, a, clash))
+// Returns the league's rivals whose seasons are flexible.
+pub fn flexible_rivals(board: Board, league: Int) -> Set<Int> {
+  club = board.club
+  var rivals = Set<Int>()
+  for start in club.leagues[league].starts {
+    for overlap in club.starts[start].overlaps {
+      other = club.starts[overlap.start].league
+      if other == league or not club.leagues[other].is_flexible or rivals.has(other) { continue }
+      pair = StartPair {
+        start,
+        overlap,
+        has_shared_player: club.leagues_share_player(league, other),
+      }
+
+      if pair.can_clash(club.starts[start].sheets, club.starts[overlap.start].sheets)
+          and calendar_allows_clash(board, league, pair) {
+        _ = rivals.add(other)
+      }
+    }
+  }
+
+  rivals
 }
 
 // Groups the flexible leagues that are rivals, or that are linked by a chain of flexible rivals.
 pub fn flexible_groups(board: Board) -> List<List<Int>> {
   var groups = List<List<Int>>()
   for league in board.club.flexible_leagues() {
-    joined = groups.filter(group => group.any(other => are_rivals(board, league, other)))
+    rivals = flexible_rivals(board, league)
+    joined = groups.filter(group => group.any(other => rivals.has(other)))
     groups.retain(group => not joined.has(group))
     groups.push(joined.flat_map(group => group) + [league])
   }
@@ -22,35 +43,18 @@ pub fn flexible_groups(board: Board) -> List<List<Int>> {
   groups
 }
 
-fn weekly_clashes(club: NumberedClub, a: Int, b: Int) -> List<Clash> {
-  has_shared_player = club.leagues_share_player(a, b)
-  var clashes = List<Clash>()
-  for start in club.leagues[a].starts {
-    for overlap in club.starts[start].overlaps {
-      if not club.leagues[b].starts.has(overlap.start) { continue }
-      clash = Clash { start, overlap, has_shared_player }
-      if clash.holds_on(club.starts[start].sheets, club.starts[overlap.start].sheets) {
-        clashes.push(clash)
-      }
-    }
-  }
-
-  clashes
-}
-
 // Says whether games at the two starts could get in each other's way, if they had these sheets.
-fn Clash.holds_on(self, ours: [Int], theirs: [Int]) -> Bool {
+fn StartPair.can_clash(self, ours: [Int], theirs: [Int]) -> Bool {
   ours.any(sheet => theirs.any(other => @has_shared_player or other == sheet))
 }
 
-// Says whether the calendar lets one of the league's clashes happen. Only dates can keep it from
-// doing so, since without them all seasons begin together and no ice is closed.
-fn comes_up(board: Board, league: Int, clash: Clash) -> Bool {
-  if not board.club.has_dates() { return true }
+// Only dates can keep two starts apart, since without them all seasons begin together and no ice is
+// closed.
+fn calendar_allows_clash(board: Board, league: Int, pair: StartPair) -> Bool {
   slots = board.timetable.slots
-  board.timetable.seasons[league].weeks.any(week => {
-    slots[clash.start].get(week) is some(ours)
-      and slots[clash.overlap.start].get(week + clash.overlap.weeks_later) is some(theirs)
-      and clash.holds_on(ours.sheets, theirs.sheets)
+  not board.club.has_dates or board.timetable.seasons[league].weeks.any(week => {
+    slots[pair.start].get(week) is some(ours)
+      and slots[pair.overlap.start].get(week + pair.overlap.weeks_later) is some(theirs)
+      and pair.can_clash(ours.sheets, theirs.sheets)
   })
 }

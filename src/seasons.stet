@@ -16,7 +16,7 @@ import ./timetable { End }
 
 // A flexible season before it grew. It can't end sooner than this, and these flexible leagues are
 // its rivals however short their seasons are.
-data Floor { end: End, rivals: List<Int> }
+data Floor { end: End, rivals: Set<Int> }
 
 // Returns a board with no game placed, on which each flexible season is at its floor.
 pub fn empty_board(leagues: [League]) -> Board {
@@ -36,7 +36,7 @@ pub fn place_flexible_games(
   floors = floors_of(board)
   grow(edit board, growing_patience, edit rng)
   cut_weeks(edit board, floors, cutting_patience, edit rng)
-  if board.club.has_dates() { cut_days(edit board, cutting_patience, edit rng) }
+  if board.club.has_dates { cut_days(edit board, cutting_patience, edit rng) }
 }
 
 fn first_length(league: League) -> Int {
@@ -64,10 +64,8 @@ fn wait_for_every_team(edit board: Board, league: Int) {
 
 // Returns each flexible league's floor, from a board on which no season has grown.
 fn floors_of(board: Board) -> Map<Int, Floor> {
-  flexible = board.club.flexible_leagues()
-  Map.of(flexible, league => {
-    theirs = flexible.filter(other => other != league and rivals.are_rivals(board, league, other))
-    (league, Floor { end: end_of(board, league), rivals: theirs })
+  Map.of(board.club.flexible_leagues(), league => {
+    (league, Floor { end: end_of(board, league), rivals: rivals.flexible_rivals(board, league) })
   })
 }
 
@@ -108,7 +106,7 @@ fn cut_weeks(edit board: Board, floors: Map<Int, Floor>, patience: Int, edit rng
     for league in turns_to_cut(board, groups, floors, week) {
       // Rivals are lengthened together, so once one is stuck, the rest keep what they grew to.
       floor = floors[league]
-      if end < grown_ends[league] and floor.rivals.any(rival => stuck.has(rival)) { continue }
+      if end < grown_ends[league] and stuck.any(other => floor.rivals.has(other)) { continue }
       if end < floor.end or not try_end(edit board, [league], end, patience, edit rng) {
         stuck.push(league)
       }
