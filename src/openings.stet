@@ -12,11 +12,18 @@ pub data Opening { spot: Spot, evicted: List<Int>, price: Int }
 pub fn at(board: Board, game: Int, week: Int, start: Int, prices: [Int], edit rng: Rng) -> Opening {
   pairing = board.club.pairings[game]
   games_per_week = board.club.league_of(game).games_per_week
-  var evicted = List<Int>()
+
+  // A game with a team or a player in common has to leave. Any other only holds its sheet.
+  var evicted = List<Int>(), sheet_prices = List.filled(board.club.sheets.size, 0)
   board.each_overlapping(week, start, other => {
-    if board.club.are_linked(pairing, board.club.pairings[other]) { evicted.push(other) }
+    if board.club.are_linked(pairing, board.club.pairings[other]) {
+      evicted.push(other)
+    } else {
+      sheet_prices[board.spot_of(other).sheet] += prices[other]
+    }
   })
 
+  // A team whose week is still full loses a game at another time.
   for team in [pairing.first, pairing.second] {
     games = board.team_games[team][week]
     if games.count(other => not evicted.has(other)) < games_per_week { continue }
@@ -29,11 +36,6 @@ pub fn at(board: Board, game: Int, week: Int, start: Int, prices: [Int], edit rn
       evicted.push(lowest.pick(staying, other => prices[other], edit rng))
     }
   }
-
-  var sheet_prices = List.filled(board.club.sheets.size, 0)
-  board.each_overlapping(week, start, other => {
-    if not evicted.has(other) { sheet_prices[board.spot_of(other).sheet] += prices[other] }
-  })
 
   sheet =
     lowest.pick(board.timetable.slots[start][week].sheets, each => sheet_prices[each], edit rng)
