@@ -29,10 +29,9 @@ None.
   that runs past midnight, even on Sunday, holds its sheet and its players until it ends.
 - A league with fewer than two teams has no games, and isn't an error. With dates and no start, it has
   no weeks, whatever its `weeks` says.
-- A flexible season, which has neither `weeks` nor `last day`, ends with its last game, and gets as few
-  weeks as the search can manage, even if that takes late games. Two leagues are rivals if their games
-  could be on the ice at the same time, with a sheet or a player in common. With dates, that has to be
-  within both seasons.
+- A flexible season ends with its last game, and is kept short even if that takes late games. Two
+  leagues are rivals if their games could be on the ice at the same time, with a sheet or a player in
+  common. With dates, that has to be within both seasons.
   - Flexible rivals form a group, which takes in their flexible rivals too. They're lengthened
     together, and don't take turns. The one that ends last ends as early as it can, even if another
     has to be longer for that. But two that are only linked through a third aren't kept longer just

@@ -1,52 +1,94 @@
 # League draw generator
 
-A library and a small command that schedule a curling club's round robins across its sheets and
-start times. Teams that share a player never play at overlapping times, even in different leagues,
-and byes and late games are spread as evenly as the search can manage. Given dates, it puts
-the draw on the calendar, around closed ice and teams that are away.
+This program makes a curling club's draw, which is the season's schedule of who plays whom, when, and
+on which sheet of ice. You describe your leagues in a text file, and it gives each one a round robin,
+in which every team plays every other once. Teams that share a player never play at overlapping times,
+even in different leagues. Byes (weeks without a game) and late games are spread as evenly as its
+search can manage. If you give dates, it also works around closed ice and teams that are away.
 
-    stet build
-    tmp/main examples/club.txt
-    tmp/main examples/club.txt --seed 2 --effort 50
-    tmp/main examples/dated.txt
+It's a small command for organizers, and a library for Stet programmers.
 
-It prints each league's games, each team's late games and byes, and the players who are on several
-teams. Read that last list, since a misspelled name counts as another person. `--seed` gives another
-draw, and `--effort` (10 by default) searches for longer. A file named `-` is standard input.
+## Making a draw
 
-If there's no draw, it says what got in the way. "No draw is possible" is certain, as when two
-opponents share a player. "No draw was found" means that the search gave up, and it shows what
-blocked the games that were left over. The exit code is 1 for either, 2 for bad input, and 3 if the
-output couldn't be written.
+Write down your sheets, and each league's start times and teams. This is examples/small.txt:
 
-A few leagues take about a second. A full week of 21 leagues of 16 teams takes about 10 seconds, and
-one league of 100 teams up to a minute. Many leagues without `weeks` on the same ice, or a season of
-hundreds of weeks, can take from 20 seconds to several minutes. A large club with thousands of `closed`
-lines can take 40 seconds, and a league of 24 with 42 starts a week and few byes takes about 10.
-
-## The file
-
-    # A comment has a line to itself.
-    sheets: A, B, C
+    # One league has one sheet, with an early game and a late one on Tuesdays.
+    sheets: A
 
     league: Open
       game length: 2:15
-      weeks: 4
-      start: Tue 18:30 on A
-      start: Tue 20:45 late on A, B
+      start: Tue 18:30
+      start: Tue 20:45 late
       team: Rocks: Ann Lee, Bo Chen
       team: Brooms: Cy Diaz, Dev Patel
       team: Hacks: Eve Roy
       team: Pebbles
+      team: Hammers
+
+From the project's folder, build the command, and run it on that file:
+
+    stet build
+    tmp/main examples/small.txt
+
+It prints each league's games, and then each team's late games and byes:
+
+    Open: 5 teams, 5 weeks
+
+    Week  Day      Start       Sheet  Game
+       1  Tuesday  18:30       A      Rocks v Brooms
+       1  Tuesday  20:45 late  A      Hacks v Pebbles
+       2  Tuesday  18:30       A      Pebbles v Hammers
+       2  Tuesday  20:45 late  A      Brooms v Hacks
+       3  Tuesday  18:30       A      Hacks v Hammers
+       3  Tuesday  20:45 late  A      Rocks v Pebbles
+       4  Tuesday  18:30       A      Rocks v Hacks
+       4  Tuesday  20:45 late  A      Brooms v Hammers
+       5  Tuesday  18:30       A      Brooms v Pebbles
+       5  Tuesday  20:45 late  A      Rocks v Hammers
+
+    Team     Late games  Byes  Bye weeks
+    Rocks             2     1  2
+    Brooms            2     1  3
+    Hacks             2     1  5
+    Pebbles           2     1  4
+    Hammers           2     1  1
+
+If any players are on several teams, it lists them at the end. Read that list, since a misspelled name
+counts as another person, and there's no warning. examples/club.txt is a larger club with such players.
+
+The same file and options always give the same draw. Add `--seed 2`, or any other number, to try for
+another. Add `--effort 50` to search for longer than the default effort of 10. A file named `-` is
+standard input.
+
+If there's no draw, the command says what got in the way. "No draw is possible" is certain, as when two
+opponents share a player. "No draw was found" means that the search gave up, and it shows what
+blocked the games that were left over. The exit code is 1 for either, 2 for bad input, and 3 if the
+output couldn't be written.
+
+### How long it takes
+
+A few leagues take about a second. These clubs take longer:
+
+| Club | Time |
+|-|-|
+| A full week of 21 leagues of 16 teams | About 10 seconds |
+| A league of 24 teams, with 42 starts a week and few byes | About 10 seconds |
+| A large club with thousands of `closed` lines | As much as 40 seconds |
+| A league of 100 teams | Up to a minute |
+| Many leagues without `weeks` on the same ice, or a season of hundreds of weeks | From 20 seconds to several minutes |
+
+## The file
+
+Each line has a key, a colon and a value. A comment begins with `#`, and has a line to itself.
 
 | Line | Meaning |
 |-|-|
 | `sheets` | The club's sheets. This comes first. |
 | `league` | Begins a league. There may be any number. |
 | `game length` | Hours and minutes, up to 24:00. Include any time needed between games. |
-| `start` | A weekly start time, on the 24-hour clock. `late` marks it as late, `for` gives its games their own length, and `on` limits it to some sheets. Those that it has come in that order. |
+| `start` | A weekly start time, on the 24-hour clock. `late` marks it as late, `for` gives its games their own length, and `on` limits it to some sheets. Those that it has come in that order, as in `Tue 20:45 late on A, B`. |
 | `team` | A team's name, and then its players, if they're known, with commas between them. |
-| `weeks` | Optional, up to 1000. Without it or `last day`, the season is as short as the search can make it. If several such leagues compete for ice or players, that's only so of the one that ends last. Two that only share ice or players with a league that has `weeks` or `last day` don't compete, and if its games must lengthen one of them, the one that ends last is spared. |
+| `weeks` | Optional, up to 1000. The length of the league's season. |
 | `games per week` | Optional, up to 1000. The most that a team may play in a week, which is 1 by default. |
 
 Case, spacing, invisible characters and the style of an apostrophe or a hyphen don't matter in names,
@@ -59,6 +101,15 @@ so "Ann McKay" is "ann mc kay". The same name is the same person, or the same sh
 | White space, control characters (U+0000 to U+001F and U+007F to U+009F), and Unicode's default ignorable characters, such as a soft hyphen or a zero-width space | nothing |
 
 The file's lines end with LF or CR LF. Any other line break inside a line is refused, even in a name.
+
+## How long a season is
+
+A league with `weeks`, or with a `last day` (see Dates), has a season of just that length. A league
+with neither has a flexible season, which is as short as the search can make it.
+
+Leagues that want the same ice or the same players at the same time are rivals. When several flexible
+leagues are rivals, the search makes the last of them end as early as it can, so the others may run
+longer than they would alone. To keep one of them short, give it `weeks`. NOTES.md has the finer points.
 
 ## A start's own game length
 
@@ -131,8 +182,12 @@ two teams, may be in any order. It refuses one that breaks any rule, including t
 `club_file.parse` reads the file, and `report` writes the text. examples/library.stet is a whole
 program that uses it.
 
-The search places games one at a time and evicts those in the way (src/placing.stet), and finds the
-lengths of the seasons that have none set (src/seasons.stet). It then moves chains of games, and keeps each change that's no less fair
+### How the search works
+
+The search works on a board (src/board.stet), which holds the games of a numbered club
+(src/numbered.stet) on its timetable (src/timetable.stet). It places games one at a time and evicts
+those in the way (src/placing.stet), and finds the lengths of the seasons that have none set
+(src/seasons.stet). It then moves chains of games, and keeps each change that's no less fair
 (src/balancing.stet, src/fairness.stet).
 
 ## What's proved, and what's tested
@@ -169,35 +224,32 @@ accepts exactly the draws in which:
 - If opponents share a player, or a league with a game to play has no start with a sheet, `build` says
   that no draw is possible. Other clubs that have no draw may only get "No draw was found".
 
-**Only tested.**
-- That the search finds a draw and makes it even. On 150 tiny clubs, on the same clubs with their
-  times moved by a minute, on 300 with dates, and on 400 whose starts have their own lengths, it
-  matches a model that tries every draw. It isn't exhaustive, so on a very tight club it can miss a
-  draw, or the fairest one.
-- That seasons without `weeks` are short and even. On 200 tiny clubs, with one such season and with
-  all of them, the model can't end the longest sooner, or find a fairer draw of the same lengths. A
-  few larger clubs are compared with lengths that were worked out by hand. With dates, the model can't
-  end the last such season in an earlier week, or two on the same ice on an earlier day. Fairness is
-  then compared only where there's one such season. Where starts have their own lengths, only the
-  seasons' ends are compared.
-- That a league costs nothing needless to one that it never meets. Three leagues without a length are
-  drawn around one that has a length. On 400 such clubs, the model can't end a league and its rivals a
-  week sooner, and on those of 600 in which none meet, it finds no fairer draw. On 40 larger clubs, one
-  night's leagues end when they do without the other night's.
-- That a season without `weeks` doesn't take long to wait for ice, a player or a team that's away,
-  on eleven timed clubs.
-- The reasons under "No draw was found". On drawn clubs, with dates and without, and with starts' own
-  lengths, the leftover games, each reason and each count match a model that works from the games of
-  the best attempt.
-- That the number of games that a league's ice is said to hold in a week, with nothing closed, isn't too
+**Only tested.** Most of these tests use clubs that are made up at random.
+- The search finds a draw and makes it even. On tiny clubs, it matches a slow model that tries every
+  draw. The search itself doesn't try them all, so on a very tight club it can miss a draw, or the
+  fairest one.
+- Flexible seasons are short. On tiny clubs, the model can't end the last of them in an earlier week,
+  or two dated rivals on an earlier day. A few larger clubs are compared with lengths that were worked
+  out by hand.
+- Flexible seasons are even. On tiny clubs, the model finds no fairer draw of the same lengths. That
+  isn't tried where starts have their own lengths, or on flexible rivals with dates.
+- A league costs no needless week or late game to one that isn't its rival. Tiny clubs are compared
+  with the model, and in larger ones, one night's leagues have to end when they do without another's.
+- A flexible season doesn't take long to wait for ice, a player or a team that's away. A few clubs are
+  timed.
+- The reasons under "No draw was found" are true. The leftover games, each reason and each count match
+  a model that works from the games of the best attempt.
+- The number of games that a league's ice is said to hold in a week, with nothing closed, isn't too
   high. That decides whether a short season is called impossible or is left to the search.
-- Reading the file. Drawn clubs are written in the ways that the format allows, and have to be read
+- The file is read correctly. Clubs are written in the ways that the format allows, and have to be read
   back exactly. With a comment at a line's end, or a common slip for a comma, they have to be refused
   or keep their ice, players and dates.
-- Printing. The games, dates and counts that are printed for drawn clubs are compared with their draws,
-  and a large club's printed text is checked against its calendar. Drawn leagues have to be told that
-  they have no playing weeks just when that's so. The list of shared players and the rest of the
-  reasons' wording are tried on samples.
-- Deciding that two names are the same. Drawn names are typed in many ways, and have to match just
-  when their letters do.
-- Refusing counts for a team that isn't there.
+- Two names match just when their letters do, however they're typed.
+- The printed games, dates and counts are those of the draw, and a league is told that it has no
+  playing weeks just when that's so. The list of shared players and the rest of the reasons' wording
+  are tried on samples.
+- The library refuses to give counts for a team that isn't there.
+
+`stet prove` checks the proofs, and `stet test --scripts` runs the tests. Each module's tests are beside
+it in src/, whole files with their answers are in src/cases/, and the scripts in test/ try the built
+command on large clubs and on this page's first draw.

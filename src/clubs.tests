@@ -66,7 +66,7 @@ pub fn roughened(take leagues: List<League>, seed: Int) -> List<League> {
 
 pub fn to_the_minute(seed: Int) -> List<League> { roughened(on_the_hour(seed), seed) }
 
-// Three leagues compete for the ice, and each season is only just long enough by itself.
+// Three leagues are rivals for the ice, and each season is only just long enough by itself.
 pub fn crowded(seed: Int) -> List<League> {
   var rng = random.new(seed)
   drawn = ["Open", "Mixed", "Night"].map(name => random_league(name, rng.between(2, 5), edit rng))
@@ -155,8 +155,8 @@ pub fn on_one_sheet(seed: Int) -> List<League> {
   leagues
 }
 
-// Three leagues have no length, and often don't meet. A fourth has no week to spare, and may get in
-// the way of any of them. Half of these clubs have dates.
+// Three leagues have no length, and often aren't rivals. A fourth has no week to spare, and may get
+// in the way of any of them. Half of these clubs have dates.
 pub fn around_a_fixed_league(seed: Int, most_teams: Int) -> List<League> {
   var rng = random.stream(seed, 5)
   var leagues = ["Open", "Mixed", "Night"].map(name => {
