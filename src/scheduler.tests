@@ -1,10 +1,10 @@
+import ./capacity
 import ./club { Sheet, Start }
 import ./clubs
 import ./model
 import ./quick
 import ./report
 import ./samples
-import ./capacity
 
 // Returns the games of the attempt that `quick.build` explains when it gives up. A NoDraw doesn't
 // hold them, so this makes the same attempt again.
